@@ -1,0 +1,152 @@
+// The shop's pieces and its till. A piece goes from the rack to a fitting, out with a customer,
+// through the laundry and back to the rack.
+import ./garments { Garment, Outfit, Slot }
+import ./town { Person }
+
+pub const laundry_days = 2
+pub const rush_price = 2
+
+pub type Place =
+  | rack
+  | fitted(Person)  // Set aside for a customer, but still in the shop.
+  | out(customer: Person, due: Int)
+  | laundry(ready: Int)
+
+pub fn Place.is_in_shop(self) -> Bool { self is :rack | :fitted(_) }
+
+pub data Piece { garment: Garment, place: Place = :rack }
+
+pub type Refusal = too_dear(price: Int) | away(at: Size) | not_in_laundry(at: Size)
+
+// The only moves that a piece can make. There's no way from a customer to the rack, or to another
+// customer, except through the laundry.
+spec fn may_move(from: Place, to: Place) -> Bool {
+  from == to or match from {
+    :rack => to is :fitted(_)
+    :fitted(person) => to is :rack | :fitted(_) or (to is :out(customer, _) and customer == person)
+    :out(_, _) => to is :laundry(_)
+    :laundry(_) => to is :rack
+  }
+}
+
+spec fn compete(a: Piece, b: Piece) -> Bool {
+  a.place is :fitted(_) and a.place == b.place and a.garment.kind.slot == b.garment.kind.slot
+}
+
+// A piece is known by its position, which never changes.
+pub type Shop { pub readonly pieces: List<Piece>, pub readonly crowns: Int }
+  claim @crowns >= 0
+  // Nobody is fitted with two pieces for one slot.
+  claim every i, a in @pieces {
+    every j, b in @pieces { i == j or not compete(a, b) }
+  }
+  claim every method {
+    @pieces.size >= (old @pieces).size
+      and every at, piece in old @pieces { may_move(piece.place, @pieces[at].place) }
+  }
+  claim every method {
+    if fails { identical(self, old self) }
+  }
+
+pub fn Shop.new(garments: [Garment], crowns: Size) -> Shop {
+  Shop { pieces: garments.map(garment => Piece { garment }), crowns }
+}
+
+pub fn Shop.earn(edit self, amount: Size) { @crowns += amount }
+
+pub fn Shop.pay(edit self, price: Int) {
+  require price >= 0
+  claim fails == (price > old @crowns)
+  claim if succeeds { @crowns == old @crowns - price }
+
+  if price > @crowns { fail Refusal.too_dear(price) }
+  @crowns -= price
+}
+
+// Returns the new piece's position.
+pub fn Shop.buy(edit self, garment: Garment) -> Size {
+  @pay(garment.kind.price)
+  @pieces.push(Piece { garment })
+  @pieces.size - 1
+}
+
+// The piece that was fitted to the same slot, if any, goes back on the rack.
+pub fn Shop.fit(edit self, person: Person, at: Size) {
+  require at < @pieces.size
+  claim succeeds == (old @pieces)[at].place.is_in_shop()
+  claim if succeeds { @pieces[at].place == :fitted(person) }
+
+  if not @pieces[at].place.is_in_shop() { fail Refusal.away(at) }
+  @unfit(person, @pieces[at].garment.kind.slot)
+  @pieces[at].place = :fitted(person)
+}
+
+pub fn Shop.unfit(edit self, person: Person, slot: Slot) {
+  for edit piece in @pieces {
+    if piece.is_fitted(person, slot) { piece.place = :rack }
+  }
+}
+
+fn Piece.is_fitted(self, person: Person, slot: Slot) -> Bool {
+  @place == :fitted(person) and @garment.kind.slot == slot
+}
+
+pub fn Shop.fitting(self, person: Person) -> Outfit {
+  // The outfit has every piece that's fitted to this person, and nothing else.
+  claim every piece in @pieces {
+    if piece.place == :fitted(person) { result.at(piece.garment.kind.slot) == piece.garment }
+  }
+
+  claim every slot: Slot {
+    result.at(slot) is none or any piece in @pieces {
+      piece.place == :fitted(person) and result.at(slot) == piece.garment
+    }
+  }
+
+  var outfit = Outfit.of([])
+  for piece in @pieces {
+    if piece.place == :fitted(person) { outfit.put_on(piece.garment) }
+  }
+
+  outfit
+}
+
+// Sends the customer off in the pieces that were fitted to them.
+pub fn Shop.rent(edit self, person: Person, due: Int) {
+  claim every at, piece in old @pieces {
+    @pieces[at].place
+      == if piece.place == :fitted(person) { :out(person, due) } else { piece.place }
+  }
+
+  for edit piece in @pieces {
+    if piece.place == :fitted(person) { piece.place = :out(person, due) }
+  }
+}
+
+// Takes in the pieces that are due back, and hangs up those that are clean.
+pub fn Shop.start_day(edit self, day: Int) {
+  claim every at, piece in old @pieces {
+    @pieces[at].place == match piece.place {
+      :out(_, due) if due <= day => :laundry(day + laundry_days)
+      :laundry(ready) if ready <= day => :rack
+      else => piece.place
+    }
+  }
+
+  for edit piece in @pieces {
+    match piece.place {
+      :out(_, due) => if due <= day { piece.place = :laundry(day + laundry_days) }
+      :laundry(ready) => if ready <= day { piece.place = :rack }
+      :rack | :fitted(_) => {}
+    }
+  }
+}
+
+// Pays to have a piece that's in the laundry cleaned at once.
+pub fn Shop.rush(edit self, at: Size) {
+  require at < @pieces.size
+
+  if @pieces[at].place is not :laundry(_) { fail Refusal.not_in_laundry(at) }
+  @pay(rush_price)
+  @pieces[at].place = :rack
+}
