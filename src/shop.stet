@@ -1,5 +1,6 @@
 // The shop's pieces and its till. A piece goes from the rack to a fitting, out with a customer,
 // through the laundry and back to the rack.
+import ./alterations { Alteration }
 import ./garments { Garment, Outfit, Slot }
 import ./town { Person }
 
@@ -149,4 +150,14 @@ pub fn Shop.rush(edit self, at: Size) {
   if @pieces[at].place is not :laundry(_) { fail Refusal.not_in_laundry(at) }
   @pay(rush_price)
   @pieces[at].place = :rack
+}
+
+pub fn Shop.alter(edit self, at: Size, alteration: Alteration) {
+  require at < @pieces.size
+  claim if succeeds { (old @pieces)[at].place.is_in_shop() }
+
+  if not @pieces[at].place.is_in_shop() { fail Refusal.away(at) }
+  altered = alteration.applied_to(@pieces[at].garment)
+  @pay(alteration.price())
+  @pieces[at].garment = altered
 }

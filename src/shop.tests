@@ -49,3 +49,13 @@ test "buying takes the price from the till" {
   expect shop.buy(Garment { kind: :ears, color: :gold }) fails :too_dear(3)
   expect shop.crowns == 0 and shop.pieces.size == 4
 }
+
+test "a piece can be altered during a fitting, but not once it's out" {
+  var shop = small_shop(4)
+  shop.fit(:ada, 0)
+  shop.alter(0, :recut(:tail))
+  expect shop.fitting(:ada) == outfit(:black, [:tail]) and shop.crowns == 1
+  expect shop.alter(0, :dye(:gold)) fails Refusal.too_dear(2)
+  shop.rent(:ada, due: 1)
+  expect shop.alter(0, :trim(:lace)) fails Refusal.away(0)
+}
