@@ -1,0 +1,67 @@
+// The evenings so far, and what each person knows of them.
+import ./garments { Outfit, are_twins }
+import ./town { Party, Person }
+
+pub data Look { wearer: Person, outfit: Outfit }
+
+pub data Evening {
+  party: Party,
+  looks: List<Look>,    // everyone who came
+  praised: List<Look>,  // the looks that the column describes piece by piece, with the best first
+}
+
+pub fn Evening.was_attended_by(self, person: Person) -> Bool {
+  @looks.any(look => look.wearer == person)
+}
+
+pub type Source = saw | read
+
+pub data Memory { look: Look, party: Party, source: Source }
+
+// Whether the person was in the room with that look, or takes the paper that described it.
+pub spec fn truly_knows(person: Person, past: [Evening], memory: Memory) -> Bool {
+  any evening in past {
+    evening.party == memory.party and match memory.source {
+      :saw => evening.looks.has(memory.look) and any look in evening.looks { look.wearer == person }
+      :read => evening.praised.has(memory.look) and person.reads
+    }
+  }
+}
+
+// Oldest first. They include the person's own outfits.
+pub fn memories(person: Person, past: [Evening]) -> List<Memory> {
+  claim every memory in result { truly_knows(person, past, memory) }
+
+  var known = List<Memory>()
+  for evening in past {
+    party = evening.party
+    if evening.was_attended_by(person) {
+      for look in evening.looks { known.push(Memory { look, party, source: :saw }) }
+    } else if person.reads {
+      for look in evening.praised { known.push(Memory { look, party, source: :read }) }
+    }
+  }
+
+  known
+}
+
+// The latest look that this person knows of and would take for the outfit's twin.
+pub fn reminder(person: Person, past: [Evening], outfit: Outfit) -> Memory? {
+  memories(person, past).last_where(memory => are_twins(memory.look.outfit, outfit))
+}
+
+// The looks by others that this person knows of and admires: their idol's, and the praised ones.
+pub fn admired(person: Person, past: [Evening]) -> List<Memory> {
+  claim every memory in result {
+    truly_knows(person, past, memory) and memory.look.wearer != person
+  }
+
+  memories(person, past).filter(memory => {
+    wearer = memory.look.wearer
+    wearer != person and (wearer == person.idol or was_praised(memory, past))
+  })
+}
+
+fn was_praised(memory: Memory, past: [Evening]) -> Bool {
+  past.any(evening => evening.party == memory.party and evening.praised.has(memory.look))
+}
