@@ -22,6 +22,10 @@ pub type Impression =
   | half(Disguise)
   | nothing
 
+pub fn Impression.disguise(self) -> Disguise? {
+  if self is :whole(disguise) { disguise } else { none }
+}
+
 pub Impression is Shown {
   fn text(self) -> Text {
     match self {
