@@ -1,0 +1,73 @@
+// Who is coming to a party. Those who aren't the player's customers go to Grimsby's, the rival
+// shop.
+import random { Rng }
+import ./fashion { Fashion }
+import ./garments { Color, Garment, Outfit, Slot, Trim, fancy_trims }
+import ./memory { Evening }
+import ./town { Party, Person }
+import ./wishes { Wish, choose_disguise, is_informed, make_wish }
+
+pub data Guest {
+  person: Person,
+  party: Party,
+  wish: Wish,
+  from_rival: Outfit?,  // none for a customer
+}
+
+pub fn Guest.is_customer(self) -> Bool { @from_rival is none }
+
+pub fn invite(
+  party: Party,
+  customers: Size,
+  past: [Evening],
+  fashion: Fashion,
+  edit rng: Rng,
+) -> List<Guest> {
+  claim every guest in result { is_informed(guest.wish, guest.person, past) }
+
+  var guests = List<Guest>()
+  for at, person in rng.sample(Person.all, party.guests) {
+    wish = make_wish(person, party, past, fashion, edit rng)
+    from_rival: Outfit? = if at < customers {
+      none
+    } else {
+      rival_outfit(wish, person, party, edit rng)
+    }
+
+    guests.push(Guest { person, party, wish, from_rival })
+  }
+
+  guests
+}
+
+// Grimsby works fast, forgets a piece now and then, and never asks who else is coming.
+fn rival_outfit(wish: Wish, person: Person, party: Party, edit rng: Rng) -> Outfit {
+  if wish is :imitate(memory) { return rival_copy(memory.look.outfit, person, edit rng) }
+
+  disguise = if wish is :disguise(wanted) { wanted } else { choose_disguise(party, edit rng) }
+  usual_color = if rng.below(2) == 0 { disguise.color } else { person.favorite }
+  main_color = if wish is :color(wanted) { wanted } else { usual_color }
+  usual_trim = fancy_trims[rng.below(fancy_trims.size)]
+  (main_trim, trim_percent) = if wish is :trim(wanted) { (wanted, 75) } else { (usual_trim, 30) }
+
+  var outfit = Outfit.of([])
+  for slot in Slot.all {
+    kind = rng.choice(disguise.kinds.filter(kind => kind.slot == slot)) else continue
+    if outfit.garments().size >= 2 and rng.below(100) < 20 { continue }
+    color = if rng.below(100) < 75 { main_color } else { Color.all[rng.below(Color.all.size)] }
+    trim: Trim = if rng.below(100) < trim_percent { main_trim } else { :plain }
+    outfit.put_on(Garment { kind, color, trim })
+  }
+
+  outfit
+}
+
+// The same pieces, with about a third of them in the wearer's favorite color.
+fn rival_copy(model: Outfit, person: Person, edit rng: Rng) -> Outfit {
+  var outfit = model
+  for garment in model.garments() {
+    if rng.below(3) == 0 { outfit.put_on(Garment { ..garment, color: person.favorite }) }
+  }
+
+  outfit
+}
