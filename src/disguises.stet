@@ -3,14 +3,14 @@ import ./garments { Color, Kind, Outfit }
 
 pub table Disguise | color: Color | kinds: List<Kind> {
   bat              | :black       | [:ears, :fangs, :cape, :wings, :leotard]
-  vampire          | :crimson     | [:fangs, :cape, :tailcoat, :gown, :goblet]
+  vampire          | :black       | [:fangs, :cape, :tailcoat, :gown, :goblet]
   magician         | :violet      | [:tophat, :domino, :cape, :tailcoat, :wand]
   cat              | :gold        | [:ears, :whiskers, :tail, :leotard]
   devil            | :crimson     | [:horns, :wings, :tail, :tailcoat, :trident]
   fairy            | :green       | [:tiara, :wings, :gown, :leotard, :wand]
   monarch          | :gold        | [:tiara, :cape, :gown, :robe, :goblet]
   pirate           | :blue        | [:tricorn, :eyepatch, :tailcoat, :cutlass, :goblet]
-  highwayman       | :black       | [:tricorn, :domino, :cape, :cutlass, :lantern]
+  highwayman       | :crimson     | [:tricorn, :domino, :cape, :cutlass, :lantern]
   ghost            | :white       | [:hood, :veil, :skull, :gown, :robe, :lantern]
   witch            | :green       | [:hood, :cape, :robe, :wand]
   mermaid          | :blue        | [:tiara, :veil, :tail, :leotard, :trident]

@@ -8,6 +8,10 @@ test "a cape can belong to a vampire, a magician or half a bat" {
   expect recognize(outfit(:white, [:cape])) == :nothing
 }
 
+test "a vampire all in black isn't mistaken for a bat" {
+  expect recognize(outfit(:black, [:cape, :fangs, :tailcoat])) == :whole(:vampire)
+}
+
 test "its own color is one sign of a disguise" {
   expect recognize(outfit(:white, [:ears, :wings, :cutlass])) == :half(:bat)
   expect recognize(outfit(:black, [:ears, :wings, :cutlass])) == :whole(:bat)

@@ -1,0 +1,89 @@
+// How a room receives each outfit in it.
+import ./disguises { recognize }
+import ./fashion { Fashion }
+import ./garments { Slot, are_twins, fancy_trims, resemblance }
+import ./memory { Evening, Look, reminder }
+import ./town { Party, Person }
+
+pub data Room { party: Party, fashion: Fashion, looks: List<Look> }
+
+pub table Remark       | points: Int | label: Str {
+  whole                | 3           | "whole disguise"
+  on_theme             | 2           | "on theme"
+  head_to_toe          | 1           | "all five slots"
+  coordinated          | 1           | "a main color"
+  trimmed              | 1           | "a trim"
+  favorite_color       | 1           | "favorite color"
+  fashionable_disguise | 1           | "disguise in fashion"
+  fashionable_color    | 1           | "color in fashion"
+  fashionable_trim     | 1           | "trim in fashion"
+  stale                | -2          | "seen it before"
+}
+
+// The least style that the column will praise.
+pub const praise_threshold = 5
+
+// An outfit is stale if its wearer, or half of the room, remembers its twin.
+fn is_stale(look: Look, company: [Person], past: [Evening]) -> Bool {
+  reminded = company.filter(person => reminder(person, past, look.outfit) is not none)
+  reminded.has(look.wearer) or reminded.size * 2 >= company.size
+}
+
+pub fn Room.remarks(self, look: Look, past: [Evening]) -> List<Remark> {
+  outfit = look.outfit
+  disguise = recognize(outfit).disguise()
+  color = outfit.main_color()
+  Remark.all.filter(remark => match remark {
+    :whole => disguise is not none
+    :on_theme => disguise is some(worn) and @party.theme.has(worn)
+    :head_to_toe => outfit.garments().size == Slot.all.size
+    :coordinated => color is not none
+    :trimmed => fancy_trims.any(trim => outfit.shows(trim))
+    :favorite_color => color == look.wearer.favorite
+    :fashionable_disguise => disguise is not none and disguise == @fashion.disguise
+    :fashionable_color => color is not none and color == @fashion.color
+    :fashionable_trim => @fashion.trim is some(trim) and outfit.shows(trim)
+    :stale => is_stale(look, @looks.map(guest => guest.wearer), past)
+  })
+}
+
+pub fn style(remarks: [Remark]) -> Int { remarks.sum(remark => remark.points) }
+
+// The other guest who is most like this one, if they're close enough to be twins.
+pub fn Room.twin_of(self, look: Look) -> Look? {
+  claim (result is not none) == has_twin(look, @looks)
+  claim if result is some(twin) {
+    @looks.has(twin) and twin.wearer != look.wearer and are_twins(look.outfit, twin.outfit)
+  }
+
+  twins =
+    @looks.filter(other => other.wearer != look.wearer and are_twins(look.outfit, other.outfit))
+  twins.max_by(other => resemblance(look.outfit, other.outfit))
+}
+
+pub spec fn has_twin(look: Look, looks: [Look]) -> Bool {
+  any other in looks {
+    other.wearer != look.wearer and are_twins(look.outfit, other.outfit)
+  }
+}
+
+pub proof fn nobody_is_mortified_alone(room: Room, look: Look, twin: Look) {
+  require room.looks.has(look) and room.twin_of(look) == twin
+  claim room.twin_of(twin) is not none
+
+  garments.resemblance_is_mutual(look.outfit, twin.outfit)
+}
+
+// The two most stylish looks that are good enough, with the best first. A tie goes to the wearer
+// who pays more for their clothes, since the column is a snob.
+pub fn Room.praised(self, past: [Evening]) -> List<Look> {
+  claim every look in result { @looks.has(look) and not has_twin(look, @looks) }
+
+  var worthy = @looks.filter(look => {
+    @twin_of(look) is none and style(@remarks(look, past)) >= praise_threshold
+  })
+
+  worthy.sort_by(look => (-style(@remarks(look, past)), -look.wearer.fee))
+  worthy.truncate(2)
+  worthy
+}
