@@ -7,6 +7,10 @@ import ./town { Party, Person }
 
 pub data Room { party: Party, fashion: Fashion, looks: List<Look> }
 
+pub fn Room.look_of(self, person: Person) -> Look? {
+  @looks.first_where(look => look.wearer == person)
+}
+
 pub table Remark       | points: Int | label: Str {
   whole                | 3           | "whole disguise"
   on_theme             | 2           | "on theme"

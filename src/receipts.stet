@@ -1,0 +1,36 @@
+// What a customer makes of their evening, and what that earns the shop.
+import ./guests { Guest }
+import ./judging { Room, has_twin, style }
+import ./memory { Evening, Look }
+import ./town { Person }
+
+// The least style that earns a tip.
+pub const delight_threshold = 8
+
+pub table Verdict | renown: Int | fee_percent: Size {
+  mortified       | -3          | 0
+  stayed_home     | -2          | 0
+  disappointed    | -1          | 50
+  pleased         | 1           | 100
+  delighted       | 2           | 150
+}
+
+pub fn verdict(guest: Guest, room: Room, past: [Evening]) -> Verdict {
+  claim (result == :mortified)
+    == (room.look_of(guest.person) is some(look) and has_twin(look, room.looks))
+
+  look = room.look_of(guest.person) else return :stayed_home
+  if room.twin_of(look) is not none { return :mortified }
+  if not guest.wish.is_granted(look.outfit, guest.person, past) { return :disappointed }
+  if style(room.remarks(look, past)) >= delight_threshold { :delighted } else { :pleased }
+}
+
+pub data Receipt { customer: Person, verdict: Verdict, crowns: Size, renown: Int }
+
+// The column's best look adds two renown, and its second one.
+pub fn receipt(customer: Person, verdict: Verdict, praised: [Look]) -> Receipt {
+  rank = praised.find_where(look => look.wearer == customer)
+  publicity = if rank is some(place) { 2 - place } else { 0 }
+  crowns = customer.fee * verdict.fee_percent / 100
+  Receipt { customer, verdict, crowns, renown: verdict.renown + publicity }
+}
