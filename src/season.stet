@@ -1,0 +1,138 @@
+// The whole game's state, and how it moves from one party to the next.
+import random { Rng }
+import ./fashion { Fashion }
+import ./garments { Color, Garment, Kind }
+import ./guests { Guest, invite }
+import ./judging { Room }
+import ./memory { Evening, Look }
+import ./receipts { Receipt, receipt, verdict }
+import ./shop { Shop }
+import ./town { Party, Person }
+import ./wishes { is_informed }
+
+const opening_crowns = 40
+
+const opening_stock: List<(Color, Kind)> = [
+  (:black, :tophat),
+  (:blue, :tricorn),
+  (:white, :hood),
+  (:black, :ears),
+  (:gold, :tiara),
+  (:black, :domino),
+  (:white, :fangs),
+  (:white, :veil),
+  (:black, :cape),
+  (:crimson, :cape),
+  (:gold, :tail),
+  (:black, :tailcoat),
+  (:crimson, :gown),
+  (:white, :robe),
+  (:blue, :leotard),
+  (:violet, :wand),
+  (:crimson, :goblet),
+  (:blue, :cutlass),
+]
+
+pub type Season {
+  pub shop: Shop,
+  pub readonly tonight: Party = :supper,
+  pub readonly is_over: Bool = false,
+  pub readonly renown: Int = 0,
+  pub readonly fashion: Fashion = Fashion {},
+  pub readonly guests: List<Guest> = [],  // for all of this week's parties
+  pub readonly past: List<Evening> = [],
+  rng: Rng,
+}
+  // Nobody asks to copy an outfit that they neither saw nor read about.
+  claim every guest in @guests { is_informed(guest.wish, guest.person, @past) }
+
+pub fn Season.new(seed: Int) -> Season {
+  garments = opening_stock.map(((color, kind)) => Garment { kind, color })
+  var season = Season { shop: Shop.new(garments, opening_crowns), rng: random.new(seed) }
+  season.take_bookings()
+  season
+}
+
+// The renown that brings an extra customer to each of a week's parties.
+pub fn renown_for_extra_custom(week: Int) -> Int { 12 * max(week - 1, 1) }
+
+fn Season.take_bookings(edit self) {
+  week = @tonight.week()
+  extra = if @renown >= renown_for_extra_custom(week) { 1 } else { 0 }
+  @guests.clear()
+  for party in Party.all.filter(party => party.week() == week) {
+    @guests.extend(invite(party, party.customers + extra, @past, @fashion, edit @rng))
+  }
+}
+
+pub fn Season.guests_at(self, party: Party) -> List<Guest> {
+  @guests.filter(guest => guest.party == party)
+}
+
+pub fn Season.customers_at(self, party: Party) -> List<Guest> {
+  @guests_at(party).filter(guest => guest.is_customer())
+}
+
+// Tonight's room, as the fittings stand. A customer with nothing to wear stays home.
+pub fn Season.room(self) -> Room {
+  // Each customer there wears just what's fitted to them.
+  claim every look in result.looks {
+    any guest in @guests {
+      guest.person == look.wearer
+        and look.outfit == (guest.from_rival else @shop.fitting(guest.person))
+    }
+  }
+
+  looks = @guests_at(@tonight).map(guest => {
+    Look { wearer: guest.person, outfit: guest.from_rival else @shop.fitting(guest.person) }
+  })
+
+  Room {
+    party: @tonight,
+    fashion: @fashion,
+    looks: looks.filter(look => not look.outfit.is_empty()),
+  }
+}
+
+// Holds tonight's party, and moves on to the day of the next.
+pub fn Season.hold_party(edit self) -> List<Receipt> {
+  require not @is_over
+
+  // The evening is remembered as it was.
+  claim @past.size == (old @past).size + 1 and @past[..@past.size - 1] == old @past
+  claim @past[@past.size - 1].looks == (old self).room().looks
+
+  room = @room()
+  praised = room.praised(@past)
+  receipts = @customers_at(@tonight)
+    .map(guest => { receipt(guest.person, verdict(guest, room, @past), praised) })
+  for paid in receipts {
+    customer = paid.customer
+    @shop.rent(customer, due: @tonight.day + days_kept(customer))
+    @shop.earn(paid.crowns)
+    @renown += paid.renown
+  }
+
+  @past.push(Evening { party: @tonight, looks: room.looks, praised })
+  @move_on()
+  receipts
+}
+
+fn days_kept(customer: Person) -> Int {
+  if customer.tardy { 3 } else { 1 }
+}
+
+fn Season.move_on(edit self) {
+  last = @tonight
+  next = last.next() else {
+    @is_over = true
+    return
+  }
+
+  for day in last.day + 1..=next.day { @shop.start_day(day) }
+  @tonight = next
+  if last.ends_week() {
+    @fashion = @fashion.after(@past.filter(evening => evening.party.week() == last.week()))
+    @take_bookings()
+  }
+}

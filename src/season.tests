@@ -1,0 +1,44 @@
+import ./shop { Place }
+
+fn Season.first_customer(self) -> Person { @customers_at(@tonight)[0].person }
+
+test "a season runs through the calendar, and undressed customers stay home" (seed: u8) {
+  var season = Season.new(seed)
+  for party in Party.all {
+    expect season.tonight == party and not season.is_over
+    receipts = season.hold_party()
+    expect receipts.size == party.customers and receipts.all(paid => paid.verdict == :stayed_home)
+    expect season.past.last()?.looks.size == party.guests - party.customers
+  }
+
+  expect season.is_over and season.shop.crowns == opening_crowns
+}
+
+test "a customer wears what was fitted, and altering it later changes no memory" (seed: u8) {
+  var season = Season.new(seed)
+  customer = season.first_customer()
+  season.shop.fit(customer, 0)
+  _ = season.hold_party()
+  if customer.tardy { season.shop.rush(0) }
+  season.shop.alter(0, :dye(:green))
+  worn = season.past[0].looks.first_where(look => look.wearer == customer)
+  expect worn is some(look) and "{look.outfit}" == "black tophat"
+}
+
+test "the morning after, a piece is in the laundry, unless its wearer is tardy" (seed: u8) {
+  var season = Season.new(seed)
+  while season.tonight != :opera { _ = season.hold_party() }
+  customer = season.first_customer()
+  season.shop.fit(customer, 0)
+  _ = season.hold_party()
+  expected: Place = if customer.tardy { :out(customer, 14) } else { :laundry(14) }
+  expect season.shop.pieces[0].place == expected
+}
+
+test "renown brings an extra customer to each party" {
+  var season = Season.new(1)
+  _ = season.hold_party()
+  season.renown = renown_for_extra_custom(2) + 2 * Party.regatta.customers
+  _ = season.hold_party()
+  expect season.customers_at(:opera).size == Party.opera.customers + 1
+}
