@@ -22,7 +22,7 @@ pub type Command =
 pub data Misread { advice: Text }
 
 pub table Usage | pattern: Str                | purpose: Str {
-  tonight       | "tonight"                   | "the next party, your customers and the other guests"
+  tonight       | "tonight"                   | "the next party's customers and other guests"
   week          | "week"                      | "this week's other bookings"
   calendar      | "calendar"                  | "the season's parties"
   rack          | "rack"                      | "your pieces, with their numbers"
@@ -37,8 +37,8 @@ pub table Usage | pattern: Str                | purpose: Str {
   trim          | "trim NUMBER TRIM"          | "change its trim"
   recut         | "recut NUMBER KIND"         | "turn it into a related piece"
   rush          | "rush NUMBER..."            | "have pieces in the laundry cleaned at once"
-  gossip        | "gossip"                    | "pay to learn just what Grimsby's customers will wear"
-  party         | "party [anyway]"            | "send everyone off, and read about it in the morning"
+  gossip        | "gossip"                    | "pay to learn what Grimsby's customers will wear"
+  party         | "party [anyway]"            | "send everyone off, and read the morning paper"
   column        | "column"                    | "the latest society column"
   rules         | "rules"                     | "how outfits are judged and paid for"
   help          | "help"                      | "this list"

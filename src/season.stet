@@ -12,6 +12,11 @@ import ./wishes { is_informed }
 
 const opening_crowns = 40
 
+// What the landlord wants when the season ends.
+pub const lease = 300
+
+pub const gossip_price = 3
+
 const opening_stock: List<(Color, Kind)> = [
   (:black, :tophat),
   (:blue, :tricorn),
@@ -37,6 +42,7 @@ pub type Season {
   pub shop: Shop,
   pub readonly tonight: Party = :supper,
   pub readonly is_over: Bool = false,
+  pub readonly has_gossip: Bool = false,  // about tonight
   pub readonly renown: Int = 0,
   pub readonly fashion: Fashion = Fashion {},
   pub readonly guests: List<Guest> = [],  // for all of this week's parties
@@ -71,6 +77,12 @@ pub fn Season.guests_at(self, party: Party) -> List<Guest> {
 
 pub fn Season.customers_at(self, party: Party) -> List<Guest> {
   @guests_at(party).filter(guest => guest.is_customer())
+}
+
+// Asking again about the same party is free.
+pub fn Season.buy_gossip(edit self) {
+  if not @has_gossip { @shop.pay(gossip_price) }
+  @has_gossip = true
 }
 
 // Tonight's room, as the fittings stand. A customer with nothing to wear stays home.
@@ -131,6 +143,7 @@ fn Season.move_on(edit self) {
 
   for day in last.day + 1..=next.day { @shop.start_day(day) }
   @tonight = next
+  @has_gossip = false
   if last.ends_week() {
     @fashion = @fashion.after(@past.filter(evening => evening.party.week() == last.week()))
     @take_bookings()

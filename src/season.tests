@@ -42,3 +42,11 @@ test "renown brings an extra customer to each party" {
   _ = season.hold_party()
   expect season.customers_at(:opera).size == Party.opera.customers + 1
 }
+
+test "gossip is paid for once for each party" {
+  var season = Season.new(1)
+  for _ in 0..2 { season.buy_gossip() }
+  expect season.has_gossip and season.shop.crowns == opening_crowns - gossip_price
+  _ = season.hold_party()
+  expect not season.has_gossip
+}

@@ -1,0 +1,144 @@
+// The pages that are the same in every season.
+import ./alterations { dye_price, families, recut_price, trim_price }
+import ./commands { Usage }
+import ./disguises { Disguise }
+import ./garments { Color, Kind, Slot, fancy_trims, twin_threshold }
+import ./judging { Remark, praise_threshold }
+import ./page { Page, crowns, in_prose, signed }
+import ./receipts { Verdict, delight_threshold }
+import ./season { gossip_price, lease }
+import ./shop { laundry_days, rush_price }
+import ./town { Party, weekday }
+import ./wishes { copy_threshold }
+
+pub fn welcome() -> Page {
+  var page = Page.new()
+  page.heading("The Costume Rental Shop")
+  page.say("""
+    Your aunt has run off with a harlequin and left you her shop. The masquerade season opens
+    tonight, and when it ends in four weeks the landlord wants {crowns(lease)}. Give your
+    customers what they ask for, get them into the society column, and never let one meet their
+    twin.
+    """)
+  page.gap()
+  page.say("""
+    To begin, look at `disguises` and the `rack`, then `dress` each customer and hold the `party`.
+    `help` lists the commands, and `rules` explains the rest.
+    """)
+  page
+}
+
+pub fn help() -> Page {
+  var page = Page.new()
+  page.heading("Commands")
+  page.columns(Usage.all.map(usage => ["{usage.pattern}", "{usage.purpose}"]))
+  page
+}
+
+pub fn theme(party: Party) -> Text { in_prose(party.theme.map(one => "{one.name}"), "or") }
+
+pub fn calendar() -> Page {
+  var page = Page.new()
+  page.heading("The calendar, with each party's theme")
+  page.columns(Party.all.map(party => {
+    ["Week {party.week()}", "{weekday(party.day)[..3]}", "{party.title}", theme(party)]
+  }))
+
+  page
+}
+
+pub fn catalog() -> Page {
+  var page = Page.new()
+  page.heading("The catalog, in crowns")
+  page.columns(Slot.all.map(slot => {
+    kinds = Kind.all.filter(kind => kind.slot == slot)
+    ["{slot.name}", kinds.map(kind => "{kind.name} {kind.price}").join(", ")]
+  }))
+
+  page.gap()
+  page.say("Dye ({dye_price}): {Color.all.map(color => color.name).join(", ")}.")
+  page.say(
+    "Trim ({trim_price}): {fancy_trims.map(trim => trim.name).join(", ")}. Back to plain is free."
+  )
+  groups = families.map(family => family.map(kind => kind.name).join("/"))
+  page.say("Recut ({recut_price}), within a family: {groups.join(", ")}.")
+  page.say(
+    "Rush ({rush_price}) cleans a piece at once. Gossip costs {gossip_price} for each party."
+  )
+  page
+}
+
+pub fn disguises() -> Page {
+  var page = Page.new()
+  page.heading("Disguises and their signs")
+  page.columns(Disguise.all.map(disguise => {
+    signs = Slot.all.map(slot => {
+      "{disguise.kinds.filter(kind => kind.slot == slot).map(kind => kind.name).join("/")}"
+    })
+
+    [
+      "{disguise.name}",
+      signs.filter(sign => not sign.is_empty()).join(", "),
+      "{disguise.color.name}",
+    ]
+  }))
+
+  page.gap()
+  page.say("""
+    Each of those pieces is a sign, and so is the color if three pieces have it. Three signs make
+    a whole disguise, unless another has as many. Two make half of one.
+    """)
+  page
+}
+
+pub fn rules() -> Page {
+  var page = Page.new()
+  page.heading("How the season works")
+  page.say("""
+    PIECES. An outfit has a piece for each of up to five slots: head, face, back, body and hand.
+    It comes back the day after the party, or three days after from a tardy customer, and then
+    spends {laundry_days} days in the laundry.
+    """)
+  page.gap()
+  page.say("""
+    RESEMBLANCE. In each slot that either outfit fills, the same kind of piece counts 50%, the
+    same color 40% and the same trim 10%. An average of {copy_threshold}% passes for a copy. At
+    {twin_threshold}%, two guests in one room are twins, and both are mortified.
+    """)
+  page.gap()
+  remarks = Remark.all.map(remark => "{remark.label} {signed(remark.points)}")
+  page.say("""
+    STYLE. {remarks.join(", ")}. A main color takes three pieces, and a trim two. A look has been
+    seen before if its wearer or half the room remembers its twin.
+    """)
+  page.gap()
+  page.say("""
+    THE COLUMN. It praises an evening's two most stylish looks of {praise_threshold} or more, for
+    +2 and +1 renown. Next week, people copy those looks and their idols', if they saw or read
+    about them. What it praises most becomes the fashion, though nothing lasts two weeks.
+    """)
+  page.gap()
+  page.say(
+    "PAY. A customer who gets their wish is pleased, or with {delight_threshold} style, delighted."
+  )
+  page.columns(Verdict.all.map(verdict => {
+    [
+      verdict.name.replace("_", " "),
+      "{verdict.fee_percent}% of the fee",
+      "{signed(verdict.renown)} renown",
+    ]
+  }))
+
+  page
+}
+
+test "the handbook fits a terminal" {
+  page = each(welcome(), help(), calendar(), catalog(), disguises(), rules())
+  for line in page.lines { expect line.size < 80 }
+}
+
+test "the handbook takes its figures from the rules" {
+  expect "{catalog()}".contains("back  cape 8, wings 9, tail 5")
+  expect "{disguises()}".contains("fangs, cape, tailcoat/gown, goblet")
+  expect "{calendar()}".contains("Week 4  Sat  the Grand Masquerade")
+}
