@@ -1,0 +1,93 @@
+// A customer's request, and a forecast of their evening from what the player can know.
+import ./disguises { Disguise, at_a_glance, recognize }
+import ./garments { Outfit, are_twins, resemblance }
+import ./guests { Guest }
+import ./judging { style }
+import ./memory { Look, Memory }
+import ./page { Page, crowns, in_prose, signed }
+import ./season { Season }
+import ./wishes { closest_memory, copy_threshold }
+
+// Such as "Lady Ada's look from the Opera Ball".
+fn source(memory: Memory) -> Text {
+  "{memory.look.wearer.title}'s look from {memory.party.title}"
+}
+
+fn plea(guest: Guest) -> Text {
+  match guest.wish {
+    :disguise(wanted) => "{opening(guest)} a {wanted.name}.\""
+    :color(color) => "\"The column says {color.name}. Any disguise, so long as it's {color.name}.\""
+    :trim(trim) =>
+      "\"Everyone is in {trim.name} now. Any disguise, with two pieces {trim.adjective}.\""
+    :novelty => "\"Surprise me. Any disguise, if it's like none that I know of.\""
+    :imitate(memory) => {
+      verb = if memory.source == :saw { "saw" } else { "read about" }
+      "\"I {verb} {source(memory)}, and I must have it\": {memory.look.outfit}."
+    }
+  }
+}
+
+fn opening(guest: Guest) -> Str {
+  match (Int(guest.person) + Int(guest.party)) % 4 {
+    0 => "\"I have always felt that I was, at heart,"
+    1 => "\"Don't tell a soul, but I mean to go as"
+    2 => "\"No arguments, please. Make me"
+    else => "\"I dreamed last night that I was"
+  }
+}
+
+pub fn request(guest: Guest) -> Page {
+  person = guest.person
+  habit = if person.tardy { ", returns things late" } else { "" }
+  var page = Page.of("{person.title} (pays {person.fee}, likes {person.favorite.name}{habit})")
+  page.say(plea(guest), indent: 2)
+  page
+}
+
+pub fn reflection(season: Season, guest: Guest) -> Page {
+  var page = request(guest)
+  outfit = season.shop.fitting(guest.person)
+  if outfit.is_empty() { return page }
+
+  look = Look { wearer: guest.person, outfit }
+  page.say("Wearing: {outfit}.", indent: 2)
+  page.say("Looks like {at_a_glance(outfit)}. {wish_status(season, guest, outfit)}", indent: 2)
+  remarks = season.room().remarks(look, season.past)
+  reasons = remarks.map(remark => "{remark.label} {signed(remark.points)}").join(", ")
+  page.say(
+    "Style {style(remarks)}{if remarks.is_empty() { "" } else { ": " }}{reasons}.",
+    indent: 2,
+  )
+  for warning in warnings(season, look) { page.say(warning, indent: 2) }
+  page
+}
+
+fn wish_status(season: Season, guest: Guest, outfit: Outfit) -> Text {
+  is_granted = guest.wish.is_granted(outfit, guest.person, season.past)
+  status = if is_granted { "Wish granted" } else { "WISH NOT MET" }
+  if guest.wish is :imitate(memory) {
+    return "{status}: {resemblance(outfit, memory.look.outfit)}% like it, and {copy_threshold}% will do."
+  }
+
+  if guest.wish == :novelty and closest_memory(guest.person, season.past, outfit) is some(memory) {
+    percent = resemblance(outfit, memory.look.outfit)
+    return "{status}: it's {percent}% like {source(memory)}, and has to be a whole disguise under {copy_threshold}%."
+  }
+
+  "{status}."
+}
+
+// Without gossip, the player only knows what Grimsby's customers look like at a glance.
+fn warnings(season: Season, look: Look) -> List<Text> {
+  season.guests_at(season.tonight).filter_map(other => {
+    if other.person == look.wearer { return none }
+    theirs = other.from_rival else season.shop.fitting(other.person)
+    if other.is_customer() or season.has_gossip {
+      if not are_twins(look.outfit, theirs) { return none }
+      return "TWINS! {resemblance(look.outfit, theirs)}% like {other.person.title}."
+    }
+
+    if recognize(theirs) != recognize(look.outfit) { return none }
+    "Careful: {other.person.title} is said to be going as {at_a_glance(theirs)}."
+  })
+}

@@ -1,0 +1,97 @@
+// The pages that show how the season stands.
+import ./disguises { at_a_glance }
+import ./garments { Slot }
+import ./guests { Guest }
+import ./handbook
+import ./memory { memories }
+import ./mirror
+import ./page { Page, crowns }
+import ./season { Season }
+import ./shop { Place }
+import ./town { Party, Person, weekday }
+
+pub fn tonight(season: Season) -> Page {
+  party = season.tonight
+  var page = Page.new()
+  page.heading("Week {party.week()}, {weekday(party.day)}: {party.title}")
+  page.say("Theme: {handbook.theme(party)}. In fashion: {season.fashion}.")
+  page.say("You have {crowns(season.shop.crowns)} and {season.renown} renown.")
+  for guest in season.customers_at(party) { page.append(mirror.reflection(season, guest)) }
+  page.append(rivals(season))
+  page
+}
+
+pub fn rivals(season: Season) -> Page {
+  var page = Page.of("Dressed by Grimsby's, across the street:")
+  for guest in season.guests_at(season.tonight) {
+    outfit = guest.from_rival else continue
+    model = if guest.wish is :imitate(memory) { ", copying {memory.look.wearer.title}" } else { "" }
+    page.say("{guest.person.title}, as {at_a_glance(outfit)}{model}", indent: 2)
+    if season.has_gossip { page.say("{outfit}", indent: 6) }
+  }
+
+  page
+}
+
+pub fn week(season: Season) -> Page {
+  var page = Page.new()
+  for party in Party.all {
+    if party.week() != season.tonight.week() or party.day <= season.tonight.day { continue }
+    page.heading("Booked for {weekday(party.day)}: {party.title}")
+    page.say("Theme: {handbook.theme(party)}.")
+    for guest in season.customers_at(party) { page.append(mirror.request(guest)) }
+  }
+
+  if page.lines.is_empty() { page.say("Tonight's is the last party of the week.") }
+  page
+}
+
+pub fn whereabouts(place: Place) -> Text {
+  match place {
+    :rack => "on the rack"
+    :fitted(person) => "fitted to {person.title}"
+    :out(person, due) => "out with {person.title} until {weekday(due)}"
+    :laundry(ready) => "in the laundry until {weekday(ready)}"
+  }
+}
+
+pub fn rack(season: Season) -> Page {
+  var rows = List<List<Text>>()
+  for slot in Slot.all {
+    var label = slot.name
+    for at, piece in season.shop.pieces {
+      if piece.garment.kind.slot != slot { continue }
+      note = if piece.place == :rack { "" } else { whereabouts(piece.place) }
+      rows.push(["{label}", "{at + 1}".pad_start(2), "{piece.garment}", note])
+      label = ""
+    }
+  }
+
+  var page = Page.new()
+  page.heading("The rack")
+  page.columns(rows)
+  page
+}
+
+pub fn who(season: Season, person: Person) -> Page {
+  var page = Page.new()
+  page.heading(person.title)
+  page.say("""
+    Pays {crowns(person.fee)}, likes {person.favorite.name} and admires {person.idol.title}.
+    {if person.reads { "Reads" } else { "Never reads" }} the column, and returns things
+    {if person.tardy { "late" } else { "promptly" }}.
+    """)
+  known = memories(person, season.past)
+  for party in Party.all {
+    there = known.filter(memory => memory.party == party)
+    first = there.first() else continue
+    sights = there.map(memory => "{memory.look.wearer.title} as {at_a_glance(memory.look.outfit)}")
+    page.gap()
+    page.say("""
+      {if first.source == :saw { "Was at" } else { "Read about" }} {party.title}:
+      {sights.join(", ")}.
+      """)
+  }
+
+  page
+}
