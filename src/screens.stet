@@ -5,8 +5,9 @@ import ./guests { Guest }
 import ./handbook
 import ./memory { memories }
 import ./mirror
-import ./page { Page, crowns }
-import ./season { Season }
+import ./page { Page, crowns, signed }
+import ./receipts { Receipt, Verdict }
+import ./season { Season, lease }
 import ./shop { Place }
 import ./town { Party, Person, weekday }
 
@@ -93,5 +94,54 @@ pub fn who(season: Season, person: Person) -> Page {
       """)
   }
 
+  page
+}
+
+table reaction(verdict: Verdict) -> Str {
+  :mortified    => "met a twin, and is mortified"
+  :stayed_home  => "stayed home"
+  :disappointed => "wanted something else"
+  :pleased      => "is pleased"
+  :delighted    => "is delighted, and tips"
+}
+
+pub fn takings(receipts: [Receipt]) -> Page {
+  var page = Page.new()
+  page.heading("The takings")
+  page.columns(receipts.map(paid => {
+    [
+      "{paid.customer.title} {reaction(paid.verdict)}",
+      crowns(paid.crowns),
+      "{signed(paid.renown)} renown",
+    ]
+  }))
+
+  page
+}
+
+table standing(renown: Int) -> Str {
+  90.. => "Mrs. Magpie comes in by the back door, and asks what you'd advise."
+  60.. => "You are the talk of the town, and Grimsby has taken to crossing the street."
+  30.. => "The town thinks of you as a sound second choice."
+  0..  => "Most people still think that it's your aunt's shop."
+  else => "Mothers mention you to children who won't get dressed."
+}
+
+pub fn ending(season: Season) -> Page {
+  till = season.shop.crowns
+  var page = Page.new()
+  page.heading("The season is over")
+  page.say("You finish with {crowns(till)} and {season.renown} renown. {standing(season.renown)}")
+  page.gap()
+  page.say(
+    if till >= lease {
+      "The landlord counts out his {lease}, and bows. The shop is yours for another year."
+    } else {
+      """
+        You are {crowns(lease - till)} short of the lease. Grimsby buys the shop, and keeps mops in
+        it.
+        """
+    }
+  )
   page
 }

@@ -32,3 +32,11 @@ test "a guest's page lists what they saw" {
   _ = season.hold_party()
   expect flat(who(season, guest)).contains("Was at the Lamplighters' Supper: {guest.title} as")
 }
+
+test "the shop is kept only if the whole lease is in the till" {
+  var season = Season.new(1)
+  season.shop.earn(lease - 1 - season.shop.crowns)
+  expect flat(ending(season)).contains("You are 1 crown short")
+  season.shop.earn(1)
+  expect flat(ending(season)).contains("The shop is yours")
+}

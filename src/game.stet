@@ -1,0 +1,182 @@
+// Carries out the player's commands.
+import ./alterations { Objection }
+import ./column
+import ./commands { Command, Misread, View, parse }
+import ./garments { Slot }
+import ./guests { Guest }
+import ./handbook
+import ./mirror
+import ./page { Page, crowns, in_prose }
+import ./screens
+import ./season { Season }
+import ./shop { Refusal }
+import ./town { Person }
+
+pub type Game { pub readonly season: Season, latest_column: Page? = none, has_quit: Bool = false }
+
+data Declined { reason: Text }
+
+pub fn Game.new(seed: Int) -> Game { Game { season: Season.new(seed) } }
+
+pub fn Game.is_finished(self) -> Bool { @has_quit or @season.is_over }
+
+pub fn Game.opening(self) -> Page {
+  var page = handbook.welcome()
+  page.append(screens.tonight(@season))
+  page
+}
+
+// Returns none for a blank line.
+pub fn Game.respond(edit self, line: Str) -> Page? {
+  command = try (parse(line) catch e { return Page.of(e.advice) })
+  @obey(command) catch e {
+    return Page.of(match e {
+      Declined(declined) => declined.reason
+      Refusal(refusal) => @explain(refusal)
+      Objection(:no_change) => "It's like that already."
+      Objection(:unrelated(from, to)) => "There's no way to recut {from.name} into {to.name}."
+    })
+  }
+}
+
+// A command works on a draft, so one that's refused halfway changes nothing.
+fn Game.obey(edit self, command: Command) -> Page {
+  claim if fails { identical(self, old self) }
+
+  var draft = copy self
+  page = draft.carry_out(command)
+  self = draft
+  page
+}
+
+fn Game.carry_out(edit self, command: Command) -> Page {
+  match command {
+    :show(view) => @show(view)
+    :who(person) => screens.who(@season, person)
+    :mirror(person) => mirror.reflection(@season, @customer(person))
+    :dress(person, numbers) => @dress(person, numbers)
+    :undress(person, numbers) => @undress(person, numbers)
+    :buy(garment, customer) => {
+      at = @season.shop.buy(garment)
+      if customer is some(person) { @season.shop.fit(@customer(person).person, at) }
+      @report_work("Bought", at)
+    }
+    :alter(number, alteration) => {
+      at = @position(number)
+      @season.shop.alter(at, alteration)
+      @report_work("Altered", at)
+    }
+    :rush(numbers) => {
+      for number in Set.of(numbers) { @season.shop.rush(@position(number)) }
+      Page.of("Cleaned, and back on the rack. You have {crowns(@season.shop.crowns)}.")
+    }
+    :gossip => {
+      @season.buy_gossip()
+      screens.tonight(@season)
+    }
+    :party(is_forced) => @hold_party(is_forced)
+    :quit => {
+      @has_quit = true
+      Page.of("You put up the shutters.")
+    }
+  }
+}
+
+fn Game.show(self, view: View) -> Page {
+  match view {
+    :tonight => screens.tonight(@season)
+    :week => screens.week(@season)
+    :rack => screens.rack(@season)
+    :column => @latest_column else Page.of("There's no column until after the first party.")
+    :calendar => handbook.calendar()
+    :catalog => handbook.catalog()
+    :disguises => handbook.disguises()
+    :rules => handbook.rules()
+    :help => handbook.help()
+  }
+}
+
+fn Game.customer(self, person: Person) -> Guest {
+  @season.customers_at(@season.tonight).first_where(guest => guest.person == person)
+    else fail Declined { reason: "{person.title} isn't one of tonight's customers." }
+}
+
+fn Game.position(self, number: Int) -> Size {
+  if not 1 <= number <= @season.shop.pieces.size {
+    fail Declined { reason: "There's no piece {number}." }
+  }
+
+  number - 1
+}
+
+fn Game.dress(edit self, person: Person, numbers: [Int]) -> Page {
+  guest = @customer(person)
+  var page = Page.new()
+  for number in numbers {
+    at = @position(number)
+    if @season.shop.pieces[at].place is :fitted(other) and other != person {
+      page.say("You take piece {number} back from {other.title}.")
+    }
+
+    @season.shop.fit(person, at)
+  }
+
+  page.append(mirror.reflection(@season, guest))
+  page
+}
+
+fn Game.undress(edit self, person: Person, numbers: [Int]) -> Page {
+  guest = @customer(person)
+  pieces = numbers.map(number => @season.shop.pieces[@position(number)])
+  if pieces.any(piece => piece.place != :fitted(person)) {
+    fail Declined { reason: "You can only take off what {person.title} is wearing." }
+  }
+
+  for slot in Slot.all {
+    if numbers.is_empty() or pieces.any(piece => piece.garment.kind.slot == slot) {
+      @season.shop.unfit(person, slot)
+    }
+  }
+
+  mirror.reflection(@season, guest)
+}
+
+// Describes a piece that was just bought or altered, and the outfit that it's part of.
+fn Game.report_work(self, verb: Str, at: Size) -> Page {
+  piece = @season.shop.pieces[at]
+  var page =
+    Page.of("{verb} piece {at + 1}: {piece.garment}. You have {crowns(@season.shop.crowns)}.")
+  if piece.place is :fitted(person) { page.append(mirror.reflection(@season, @customer(person))) }
+  page
+}
+
+fn Game.hold_party(edit self, is_forced: Bool) -> Page {
+  party = @season.tonight
+  waiting =
+    @season.customers_at(party).filter(guest => @season.shop.fitting(guest.person).is_empty())
+  if not is_forced and not waiting.is_empty() {
+    names = in_prose(waiting.map(guest => "{guest.person.title}"))
+    fail Declined { reason: "{names} would have to stay home. To allow that, say `party anyway`." }
+  }
+
+  var page = column.review(@season.room(), @season.guests_at(party), @season.past)
+  receipts = @season.hold_party()
+  if party.ends_week() and not @season.is_over { page.append(column.decree(@season.fashion)) }
+  @latest_column = page
+
+  page.append(screens.takings(receipts))
+  page.append(if @season.is_over { screens.ending(@season) } else { screens.tonight(@season) })
+  page
+}
+
+fn Game.explain(self, refusal: Refusal) -> Text {
+  match refusal {
+    :too_dear(_) => "You can't afford that with {crowns(@season.shop.crowns)}."
+    :away(at) => "{@locate(at)} It has to be back and clean first."
+    :not_in_laundry(at) => "{@locate(at)} Only a piece in the laundry can be rushed."
+  }
+}
+
+fn Game.locate(self, at: Size) -> Text {
+  "Piece {at + 1} is {screens.whereabouts(@season.shop.pieces[at].place)}."
+}

@@ -1,0 +1,64 @@
+import ./helpers { flat }
+
+fn Game.say(edit self, line: Str) -> Text { flat(@respond(line) else Page.new()) }
+
+fn Game.name_of(self, customer: Size) -> Str {
+  @season.customers_at(@season.tonight)[customer].person.name
+}
+
+test "a piece is bought, altered and taken off in front of the mirror" {
+  var game = Game.new(1)
+  name = "{game.name_of(0)}"
+  expect game.say("buy gold cape for {name}").starts_with("Bought piece 19: gold cape. You have 32")
+  expect game.say("recut 19 wings").contains("Wearing: gold wings.")
+  expect game.say("dress {name} 4 7").contains("Looks like a motley bat.")
+  expect game.say("undress {name} 7").contains("Wearing: black ears, gold wings.")
+  expect game.say("dress {game.name_of(1)} 4").starts_with("You take piece 4 back from")
+  expect not game.say("undress {name}").contains("Wearing")
+}
+
+test "a refused command says why, and changes nothing" {
+  var game = Game.new(1)
+  name = "{game.name_of(0)}"
+  outsider = game.season.guests_at(:supper)[2].person
+  (line, reason) = each(
+    ("dress {name} 1 19", "There's no piece 19."),
+    ("dye 0 gold", "There's no piece 0."),
+    ("buy gold cape for {outsider.name}", "isn't one of tonight's customers."),
+    ("undress {name} 1", "You can only take off"),
+    ("dye 1 black", "It's like that already."),
+    ("recut 1 cape", "There's no way to recut tophat into cape."),
+    ("rush 1", "Piece 1 is on the rack. Only a piece in the laundry can be rushed."),
+    ("party", "would have to stay home."),
+  )
+  expect game.say(line).contains(reason)
+  expect game.season.shop == Game.new(1).season.shop and game.season.past.is_empty()
+}
+
+test "the till can't be overdrawn" {
+  var game = Game.new(1)
+  for _ in 0..3 { _ = game.say("buy gold gown") }
+  expect game.say("buy gold gown") == "You can't afford that with 4 crowns."
+}
+
+test "Friday's cape can't go out on Saturday unless it's back and rushed" (seed: u8) {
+  var game = Game.new(seed)
+  for _ in 0..3 { _ = game.say("party anyway") }
+  wearer = game.season.customers_at(:opera)[0].person
+  _ = game.say("dress {wearer.name} 9")
+  _ = game.say("party anyway")
+  expect game.say("dress {game.name_of(0)} 9").ends_with("It has to be back and clean first.")
+  expect game.say("rush 9 9").starts_with("Cleaned") == not wearer.tardy
+  expect game.say("dress {game.name_of(0)} 9").contains("Wearing: black cape") == not wearer.tardy
+}
+
+test "the column can be read again, and the last party ends the game" {
+  var game = Game.new(1)
+  expect game.say("column") == "There's no column until after the first party."
+  for _ in 0..10 {
+    expect game.say("party anyway").starts_with(game.say("column"))
+  }
+
+  expect not game.is_finished()
+  expect game.say("party anyway").contains("The season is over") and game.is_finished()
+}
