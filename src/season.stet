@@ -13,7 +13,7 @@ import ./wishes { is_informed }
 const opening_crowns = 40
 
 // What the landlord wants when the season ends.
-pub const lease = 300
+pub const lease = 400
 
 pub const gossip_price = 3
 
