@@ -1,0 +1,95 @@
+// Plays seasons of random commands, and checks the rules against records kept here. The figures
+// come from the handbook's words, and not from the code.
+import random { Rng }
+import ./game { Game }
+import ./garments { Color, Garment, Kind, Outfit, Trim }
+import ./memory { Look }
+import ./season { Season }
+import ./town { Party, Person }
+
+type Ledger {
+  back_on: Map<Int, Int> = Map(),  // the day on which each rented piece is returned
+  rushed: Set<Int> = Set(),
+  known: List<(Person, Look)> = [],
+  rentals: Int = 0,
+}
+
+fn pick<T: Copy>(items: [T], edit rng: Rng) -> T { items[rng.below(items.size)] }
+
+fn random_line(season: Season, edit rng: Rng) -> Text {
+  name = pick(season.customers_at(season.tonight), edit rng).person.name
+  number = 1 + rng.below(season.shop.pieces.size + 1)
+  color = pick(Color.all, edit rng).name
+  kind = pick(Kind.all, edit rng).name
+  match rng.below(30) {
+    0 => "buy {color} {kind} for {name}"
+    1 => "dye {number} {color}"
+    2 => "trim {number} {pick(Trim.all, edit rng).name}"
+    3 => "recut {number} {kind}"
+    4 => "undress {name} {number}"
+    5 => pick(["tonight", "week", "rack", "gossip", "who {name}"], edit rng)
+    6..=10 => "rush {number}"
+    else => "dress {name} {number}"
+  }
+}
+
+// Before a party: each piece that's about to go out has come back, and been cleaned since.
+fn Ledger.check_rentals(edit self, season: Season) {
+  today = season.tonight.day
+  for at, piece in season.shop.pieces {
+    :fitted(person) = piece.place else continue
+    if @back_on.get(at) is some(back) {
+      expect back <= today and (back + 2 <= today or @rushed.has(at))
+    }
+
+    @back_on[at] = today + if person.tardy { 3 } else { 1 }
+    _ = @rushed.swap_remove(at)
+    @rentals += 1
+  }
+}
+
+// After a party: customers wore the pieces fitted to them, and the new wishes copy known looks.
+fn Ledger.check_evening(edit self, before: Season, after: Season) {
+  evening = after.past[after.past.size - 1]
+  for guest in before.customers_at(before.tonight) {
+    fitted = before.shop.pieces.filter(piece => piece.place == :fitted(guest.person))
+    worn = evening.looks.first_where(look => look.wearer == guest.person)?.outfit else Outfit.of([])
+    expect Set.of(worn.garments()) == Set.of(fitted.map(piece => piece.garment))
+  }
+
+  for look in evening.looks {
+    for witness in evening.looks { @known.push((witness.wearer, look)) }
+  }
+
+  for look in evening.praised {
+    for reader in Person.all.filter(person => person.reads) { @known.push((reader, look)) }
+  }
+
+  for guest in after.guests {
+    if guest.wish is :imitate(memory) { expect @known.has((guest.person, memory.look)) }
+  }
+}
+
+test "no run of commands breaks the rules" {
+  seed = each(0..40)
+  var game = Game.new(seed), ledger = Ledger {}, rng = random.new(seed)
+  for _ in Party.all {
+    for _ in 0..60 {
+      line = random_line(game.season, edit rng)
+      till = game.season.shop.crowns
+      page = game.respond(line) else panic("the line isn't blank")
+      expect page.lines.all(row => row.size < 80)
+      if line.strip_prefix("rush ")?.to_int() is some(number) and game.season.shop.crowns < till {
+        ledger.rushed.add(number - 1)
+      }
+    }
+
+    before = copy game.season
+    ledger.check_rentals(before)
+    report = game.respond("party anyway") else panic("the line isn't blank")
+    expect report.lines.all(row => row.size < 80)
+    ledger.check_evening(before, game.season)
+  }
+
+  expect game.is_finished() and ledger.rentals > 2 * game.season.shop.pieces.size
+}
