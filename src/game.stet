@@ -21,7 +21,7 @@ pub fn Game.new(seed: Int) -> Game { Game { season: Season.new(seed) } }
 pub fn Game.is_finished(self) -> Bool { @has_quit or @season.is_over }
 
 pub fn Game.opening(self) -> Page {
-  var page = handbook.welcome()
+  var page = handbook.welcome(@season.customers_at(@season.tonight)[0].person)
   page.append(screens.tonight(@season))
   page
 }
@@ -111,9 +111,15 @@ fn Game.position(self, number: Int) -> Size {
 
 fn Game.dress(edit self, person: Person, numbers: [Int]) -> Page {
   guest = @customer(person)
-  var page = Page.new()
+  var page = Page.new(), chosen = Map<Slot, Int>()
   for number in numbers {
     at = @position(number)
+    slot = @season.shop.pieces[at].garment.kind.slot
+    earlier = chosen.get_or_insert(slot, number)
+    if earlier != number {
+      fail Declined { reason: "Pieces {earlier} and {number} are both for the {slot.name}." }
+    }
+
     if @season.shop.pieces[at].place is :fitted(other) and other != person {
       page.say("You take piece {number} back from {other.title}.")
     }

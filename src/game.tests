@@ -23,6 +23,7 @@ test "a refused command says why, and changes nothing" {
   outsider = game.season.guests_at(:supper)[2].person
   (line, reason) = each(
     ("dress {name} 1 19", "There's no piece 19."),
+    ("dress {name} 2 18 17", "Pieces 18 and 17 are both for the hand."),
     ("dye 0 gold", "There's no piece 0."),
     ("buy gold cape for {outsider.name}", "isn't one of tonight's customers."),
     ("undress {name} 1", "You can only take off"),

@@ -6,12 +6,12 @@ import ./garments { Color, Kind, Slot, fancy_trims, twin_threshold }
 import ./judging { Remark, praise_threshold }
 import ./page { Page, crowns, in_prose, signed }
 import ./receipts { Verdict, delight_threshold }
-import ./season { gossip_price, lease }
+import ./season { gossip_price, lease, renown_for_extra_custom }
 import ./shop { laundry_days, rush_price }
-import ./town { Party, weekday }
+import ./town { Party, Person, weekday }
 import ./wishes { copy_threshold }
 
-pub fn welcome() -> Page {
+pub fn welcome(customer: Person) -> Page {
   var page = Page.new()
   page.heading("The Costume Rental Shop")
   page.say("""
@@ -22,8 +22,9 @@ pub fn welcome() -> Page {
     """)
   page.gap()
   page.say("""
-    To begin, look at `disguises` and the `rack`, then `dress` each customer and hold the `party`.
-    `help` lists the commands, and `rules` explains the rest.
+    To begin, look at the `rack`, fit pieces to each customer by number, as in
+    `dress {customer.name} 1 9 16`, and then hold the `party`. `help` lists the commands, and `rules`
+    explains the rest.
     """)
   page
 }
@@ -68,19 +69,19 @@ pub fn catalog() -> Page {
   page
 }
 
+pub fn telltale_pieces(disguise: Disguise) -> Text {
+  by_slot = Slot.all.map(slot => {
+    disguise.kinds.filter(kind => kind.slot == slot).map(kind => kind.name).join("/")
+  })
+
+  by_slot.filter(kinds => not kinds.is_empty()).join(", ")
+}
+
 pub fn disguises() -> Page {
   var page = Page.new()
   page.heading("Disguises and their signs")
   page.columns(Disguise.all.map(disguise => {
-    signs = Slot.all.map(slot => {
-      "{disguise.kinds.filter(kind => kind.slot == slot).map(kind => kind.name).join("/")}"
-    })
-
-    [
-      "{disguise.name}",
-      signs.filter(sign => not sign.is_empty()).join(", "),
-      "{disguise.color.name}",
-    ]
+    ["{disguise.name}", telltale_pieces(disguise), "{disguise.color.name}"]
   }))
 
   page.gap()
@@ -129,11 +130,16 @@ pub fn rules() -> Page {
     ]
   }))
 
+  page.gap()
+  page.say("""
+    RENOWN. Begin week 2 with {renown_for_extra_custom(2)}, week 3 with {renown_for_extra_custom(3)}
+    or week 4 with {renown_for_extra_custom(4)}, and each of its parties brings an extra customer.
+    """)
   page
 }
 
 test "the handbook fits a terminal" {
-  page = each(welcome(), help(), calendar(), catalog(), disguises(), rules())
+  page = each(welcome(:isolde), help(), calendar(), catalog(), disguises(), rules())
   for line in page.lines { expect line.size < 80 }
 }
 

@@ -1,10 +1,11 @@
 // A customer's request, and a forecast of their evening from what the player can know.
-import ./disguises { Disguise, at_a_glance, recognize }
+import ./disguises { at_a_glance, recognize }
 import ./garments { Outfit, are_twins, resemblance }
 import ./guests { Guest }
+import ./handbook { telltale_pieces }
 import ./judging { style }
 import ./memory { Look, Memory }
-import ./page { Page, crowns, in_prose, signed }
+import ./page { Page, signed }
 import ./season { Season }
 import ./wishes { closest_memory, copy_threshold }
 
@@ -41,6 +42,10 @@ pub fn request(guest: Guest) -> Page {
   habit = if person.tardy { ", returns things late" } else { "" }
   var page = Page.of("{person.title} (pays {person.fee}, likes {person.favorite.name}{habit})")
   page.say(plea(guest), indent: 2)
+  if guest.wish is :disguise(wanted) {
+    page.say("Three of: {telltale_pieces(wanted)}, mostly {wanted.color.name}.", indent: 2)
+  }
+
   page
 }
 
@@ -66,12 +71,14 @@ fn wish_status(season: Season, guest: Guest, outfit: Outfit) -> Text {
   is_granted = guest.wish.is_granted(outfit, guest.person, season.past)
   status = if is_granted { "Wish granted" } else { "WISH NOT MET" }
   if guest.wish is :imitate(memory) {
-    return "{status}: {resemblance(outfit, memory.look.outfit)}% like it, and {copy_threshold}% will do."
+    percent = resemblance(outfit, memory.look.outfit)
+    return "{status}: {percent}% like it, and {copy_threshold}% will do."
   }
 
   if guest.wish == :novelty and closest_memory(guest.person, season.past, outfit) is some(memory) {
     percent = resemblance(outfit, memory.look.outfit)
-    return "{status}: it's {percent}% like {source(memory)}, and has to be a whole disguise under {copy_threshold}%."
+    need = "a whole disguise under {copy_threshold}%"
+    return "{status}: it's {percent}% like {source(memory)}, and has to be {need}."
   }
 
   "{status}."
@@ -83,8 +90,10 @@ fn warnings(season: Season, look: Look) -> List<Text> {
     if other.person == look.wearer { return none }
     theirs = other.from_rival else season.shop.fitting(other.person)
     if other.is_customer() or season.has_gossip {
-      if not are_twins(look.outfit, theirs) { return none }
-      return "TWINS! {resemblance(look.outfit, theirs)}% like {other.person.title}."
+      percent = resemblance(look.outfit, theirs)
+      if percent < copy_threshold { return none }
+      alarm = if are_twins(look.outfit, theirs) { "TWINS!" } else { "Close, but safe:" }
+      return "{alarm} {percent}% like {other.person.title}."
     }
 
     if recognize(theirs) != recognize(look.outfit) { return none }

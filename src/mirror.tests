@@ -1,4 +1,5 @@
-import ./helpers { flat }
+import ./helpers { flat, outfit }
+import ./wishes { Wish }
 
 // The numbers are those on the rack.
 fn dressed(edit season: Season, guest: Guest, numbers: [Size]) -> Text {
@@ -17,6 +18,7 @@ test "the mirror warns of a twin among the player's own customers" {
   var season = Season.new(1)
   customers = season.customers_at(:supper)
   expect not dressed(edit season, customers[0], [9]).contains("TWINS")
+  expect dressed(edit season, customers[1], [10]).contains("Close, but safe: 60% like")
   season.shop.alter(9, :dye(:black))
   expect dressed(edit season, customers[1], [10])
     .contains("TWINS! 100% like {customers[0].person.title}.")
@@ -33,4 +35,18 @@ test "a twin from Grimsby's is only a rumor until the player buys gossip" (seed:
   expect rumor.contains("Careful: {other.person.title}") and not rumor.contains("TWINS")
   season.buy_gossip()
   expect dressed(edit season, guest, []).contains("TWINS! 100% like {other.person.title}.")
+}
+
+test "a request for a disguise lists its signs" {
+  guest = Guest { person: :ada, party: :supper, wish: :disguise(:cat), from_rival: none }
+  expect flat(request(guest)).ends_with("Three of: ears, whiskers, tail, leotard, mostly gold.")
+}
+
+test "the mirror says how near an outfit comes to a remembered one" {
+  var season = Season.new(1)
+  model = Look { wearer: :kit, outfit: outfit(:gold, [:cape]) }
+  wish = Wish.imitate(Memory { look: model, party: :supper, source: :read })
+  text = dressed(edit season, Guest { ..season.customers_at(:supper)[0], wish }, [9])
+  expect text.contains("I read about Kit the groom's look")
+    and text.contains("granted: 60% like it")
 }

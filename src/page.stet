@@ -16,6 +16,7 @@ pub fn Page.of(text: Str) -> Page {
 
 // Adds a paragraph, wrapped to the width. Its own line breaks count as spaces.
 pub fn Page.say(edit self, text: Str, indent: Size = 0) {
+  if text.is_blank() { return }
   for line in wrapping.at_spaces(
     text.replace("\n", " "),
     F64(width - indent),
@@ -39,6 +40,7 @@ pub fn Page.columns(edit self, rows: [List<Text>]) {
 }
 
 pub fn Page.append(edit self, other: Page) {
+  if other.lines.is_empty() { return }
   @gap()
   @lines.extend(other.lines)
 }
@@ -64,6 +66,13 @@ test "a long paragraph wraps, and keeps its indent" {
   var page = Page.new()
   page.say("word ".repeat(20), indent: 4)
   expect page.lines == ["    word" + " word".repeat(14), "    word" + " word".repeat(4)]
+}
+
+test "an empty page adds no gap" {
+  var page = Page.of("a")
+  page.append(Page.of(""))
+  page.append(Page.of("b"))
+  expect "{page}" == "a\n\nb"
 }
 
 test "columns line up" {
