@@ -146,6 +146,9 @@ pub fn Shop.start_day(edit self, day: Int) {
 // Pays to have a piece that's in the laundry cleaned at once.
 pub fn Shop.rush(edit self, at: Size) {
   require at < @pieces.size
+  claim every other, piece in old @pieces {
+    @pieces[other] == piece or (other == at and piece.place is :laundry(_))
+  }
 
   if @pieces[at].place is not :laundry(_) { fail Refusal.not_in_laundry(at) }
   @pay(rush_price)
