@@ -1,5 +1,5 @@
 // What the town takes an outfit for. Nothing here knows what the wearer meant it to be.
-import ./garments { Color, Kind, Outfit }
+import ./garments { Color, Kind, Outfit, Slot }
 
 pub table Disguise | color: Color | kinds: List<Kind> {
   bat              | :black       | [:ears, :fangs, :cape, :wings, :leotard]
@@ -37,8 +37,19 @@ pub Impression is Shown {
   }
 }
 
+// How many of the pieces worn are of a kind that belongs to the disguise.
+pub spec fn telling_pieces(outfit: Outfit, disguise: Disguise) -> Int {
+  Slot.all.count(slot => outfit.at(slot) is some(worn) and disguise.kinds.has(worn.kind))
+}
+
+pub spec fn pieces_in(outfit: Outfit, color: Color) -> Int {
+  Slot.all.count(slot => outfit.at(slot) is some(worn) and worn.color == color)
+}
+
 // Each of the disguise's kinds that is worn is a sign of it, and so is wearing mostly its color.
 pub fn signs(outfit: Outfit, disguise: Disguise) -> Int {
+  claim result == telling_pieces(outfit, disguise) + Int(pieces_in(outfit, disguise.color) >= 3)
+
   color_sign = if outfit.main_color() == disguise.color { 1 } else { 0 }
   disguise.kinds.count(kind => outfit.has(kind)) + color_sign
 }
@@ -55,6 +66,21 @@ pub fn recognize(outfit: Outfit) -> Impression {
     (result == :whole(disguise)) == is_unmistakable(outfit, disguise)
   }
 
+  claim (result == :nothing) == every disguise: Disguise { signs(outfit, disguise) < 2 }
+
+  // Two signs are half of the first disguise that has them, if none has more.
+  claim if result is :half(disguise) {
+    signs(outfit, disguise) == 2 and every other: Disguise {
+      signs(outfit, other) <= if Int(other) < Int(disguise) { 1 } else { 2 }
+    }
+  }
+
+  claim if result is :torn(first, second) {
+    first != second
+      and signs(outfit, first) == signs(outfit, second) >= 3
+      and every other: Disguise { signs(outfit, other) <= signs(outfit, first) }
+  }
+
   best = Disguise.all.max_by(disguise => signs(outfit, disguise)) else panic("there are disguises")
   most = signs(outfit, best)
   if most < 2 { return :nothing }
@@ -67,7 +93,7 @@ pub fn recognize(outfit: Outfit) -> Impression {
 // Color alone fools nobody: a whole disguise has at least two of its own kinds of piece on show.
 pub proof fn a_disguise_takes_real_pieces(outfit: Outfit, disguise: Disguise) {
   require recognize(outfit) == :whole(disguise)
-  claim disguise.kinds.count(kind => outfit.has(kind)) >= 2
+  claim telling_pieces(outfit, disguise) >= 2
 }
 
 // An outfit as a passerby would put it, such as "a crimson vampire" or "half a bat".

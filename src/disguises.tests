@@ -22,6 +22,16 @@ test "a tie leaves the town guessing" {
   expect "{recognize(mixed)}" == "either a bat or a vampire"
 }
 
+test "two signs each of several disguises make half of the first that's listed" {
+  expect recognize(outfit(:white, [:cape, :fangs])) == :half(:bat)
+  expect recognize(outfit(:white, [:cape, :tailcoat])) == :half(:vampire)
+}
+
+test "a piece that was replaced is no longer a sign" {
+  expect signs(outfit(:white, [:ears, :cape, :wings]), :bat) == 2
+  expect signs(outfit(:white, [:ears, :cape, :tail]), :bat) == 1
+}
+
 test "every disguise can be worn in every color" {
   disguise = each(Disguise.all)
   color = each(Color.all)

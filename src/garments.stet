@@ -59,6 +59,12 @@ pub type Outfit {
   body: Garment? = none,
   hand: Garment? = none,
 }
+  // Each garment is in its own slot, so looking there is enough to tell whether it's worn.
+  claim @head is none or @head?.kind.slot == :head
+  claim @face is none or @face?.kind.slot == :face
+  claim @back is none or @back?.kind.slot == :back
+  claim @body is none or @body?.kind.slot == :body
+  claim @hand is none or @hand?.kind.slot == :hand
 
 pub fn Outfit.of(garments: [Garment]) -> Outfit {
   var outfit = Outfit {}
@@ -95,7 +101,11 @@ pub fn Outfit.garments(self) -> List<Garment> { Slot.all.filter_map(slot => @at(
 
 pub fn Outfit.is_empty(self) -> Bool { Slot.all.all(slot => @at(slot) is none) }
 
-pub fn Outfit.has(self, kind: Kind) -> Bool { @at(kind.slot)?.kind == kind }
+pub fn Outfit.has(self, kind: Kind) -> Bool {
+  claim result == any slot: Slot { @at(slot)?.kind == kind }
+
+  @at(kind.slot)?.kind == kind
+}
 
 // The color of three or more pieces. With five slots, there's at most one such color.
 pub fn Outfit.main_color(self) -> Color? {
