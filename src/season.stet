@@ -6,7 +6,7 @@ import ./guests { Guest, invite }
 import ./judging { Room }
 import ./memory { Evening, Look }
 import ./receipts { Receipt, receipt, verdict }
-import ./shop { Shop }
+import ./shop { Piece, Place, Shop, kept_schedule }
 import ./town { Party, Person }
 import ./wishes { is_informed }
 
@@ -79,6 +79,21 @@ pub fn Season.customers_at(self, party: Party) -> List<Guest> {
   @guests_at(party).filter(guest => guest.is_customer())
 }
 
+pub spec fn Season.serves_tonight(self, person: Person) -> Bool {
+  any guest in @guests {
+    guest.person == person and guest.party == @tonight and guest.from_rival is none
+  }
+}
+
+// Where a piece is while tonight's party lasts. The days are the handbook's.
+pub spec fn Season.during_party(self, place: Place) -> Place {
+  if place is :fitted(person) and @serves_tonight(person) {
+    return :out(person, @tonight.day + if person.tardy { 3 } else { 1 })
+  }
+
+  place
+}
+
 // Asking again about the same party is free.
 pub fn Season.buy_gossip(edit self) {
   if not @has_gossip { @shop.pay(gossip_price) }
@@ -87,11 +102,22 @@ pub fn Season.buy_gossip(edit self) {
 
 // Tonight's room, as the fittings stand. A customer with nothing to wear stays home.
 pub fn Season.room(self) -> Room {
-  // Each customer there wears just what's fitted to them.
+  claim result.party == @tonight and result.fashion == @fashion
+
+  // Only tonight's guests are there, and each customer wears just what's fitted to them.
   claim every look in result.looks {
     any guest in @guests {
       guest.person == look.wearer
+        and guest.party == @tonight
         and look.outfit == (guest.from_rival else @shop.fitting(guest.person))
+    }
+  }
+
+  // Nobody who has something to wear is left out.
+  claim every guest in @guests {
+    outfit = guest.from_rival else @shop.fitting(guest.person)
+    if guest.party == @tonight and not outfit.is_empty() {
+      result.looks.has(Look { wearer: guest.person, outfit })
     }
   }
 
@@ -114,20 +140,52 @@ pub fn Season.hold_party(edit self) -> List<Receipt> {
   claim @past.size == (old @past).size + 1 and @past[..@past.size - 1] == old @past
   claim @past[@past.size - 1].looks == (old self).room().looks
 
+  // Every piece worn goes out, and all of them keep to their days until the next party.
+  claim @tonight == ((old @tonight).next() else old @tonight)
+  claim @shop.pieces.size == (old @shop.pieces).size
+  claim every at, piece in old @shop.pieces {
+    sent = (old self).during_party(piece.place)
+    @shop.pieces[at].garment == piece.garment
+      and kept_schedule(sent, @shop.pieces[at].place, (old @tonight).day, @tonight.day)
+  }
+
   room = @room()
   praised = room.praised(@past)
   receipts = @customers_at(@tonight)
     .map(guest => { receipt(guest.person, verdict(guest, room, @past), praised) })
-  for paid in receipts {
-    customer = paid.customer
-    @shop.rent(customer, due: @tonight.day + days_kept(customer))
-    @shop.earn(paid.crowns)
-    @renown += paid.renown
+  prove every person: Person {
+    receipts.any(paid => paid.customer == person) == @serves_tonight(person)
   }
 
+  settle(edit @shop, receipts, @tonight)
+  @renown += receipts.sum(paid => paid.renown)
   @past.push(Evening { party: @tonight, looks: room.looks, praised })
   @move_on()
   receipts
+}
+
+// Sends each customer off in their pieces, and takes their money.
+fn settle(edit shop: Shop, receipts: [Receipt], party: Party) {
+  claim shop.pieces.size == (old shop.pieces).size
+  claim every at, piece in old shop.pieces { is_settled(piece, shop.pieces[at], receipts, party) }
+
+  for done, paid in receipts {
+    invariant shop.pieces.size == (old shop.pieces).size
+    invariant every at, piece in old shop.pieces {
+      is_settled(piece, shop.pieces[at], receipts[..done], party)
+    }
+
+    shop.rent(paid.customer, due: party.day + days_kept(paid.customer))
+    shop.earn(paid.crowns)
+  }
+}
+
+spec fn is_settled(was: Piece, now: Piece, receipts: [Receipt], party: Party) -> Bool {
+  if was.place is :fitted(person) and receipts.any(paid => paid.customer == person) {
+    return now == Piece { ..was, place: :out(person, party.day + days_kept(person)) }
+  }
+
+  now == was
 }
 
 fn days_kept(customer: Person) -> Int {
@@ -141,11 +199,29 @@ fn Season.move_on(edit self) {
     return
   }
 
-  for day in last.day + 1..=next.day { @shop.start_day(day) }
+  pass_days(edit @shop, last.day, next.day)
   @tonight = next
   @has_gossip = false
   if last.ends_week() {
     @fashion = @fashion.after(@past.filter(evening => evening.party.week() == last.week()))
     @take_bookings()
+  }
+}
+
+fn pass_days(edit shop: Shop, first: Int, last: Int) {
+  claim shop.pieces.size == (old shop.pieces).size
+  claim every at, piece in old shop.pieces {
+    shop.pieces[at].garment == piece.garment
+      and kept_schedule(piece.place, shop.pieces[at].place, first, last)
+  }
+
+  for eve in first..last {
+    invariant shop.pieces.size == (old shop.pieces).size
+    invariant every at, piece in old shop.pieces {
+      shop.pieces[at].garment == piece.garment
+        and kept_schedule(piece.place, shop.pieces[at].place, first, eve)
+    }
+
+    shop.start_day(eve + 1)
   }
 }

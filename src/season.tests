@@ -35,6 +35,24 @@ test "the morning after, a piece is in the laundry, unless its wearer is tardy" 
   expect season.shop.pieces[0].place == expected
 }
 
+test "a party sends out every customer's pieces, and no others" (seed: u8) {
+  var season = Season.new(seed)
+  while season.tonight != :grand { _ = season.hold_party() }
+  customers = season.customers_at(:grand).map(guest => guest.person)
+
+  // The first five pieces are for the head, and the 9th and 12th for the back and the body.
+  for at, customer in customers { season.shop.fit(customer, at) }
+  for at in [8, 11] { season.shop.fit(customers[0], at) }
+  _ = season.hold_party()
+  for at, piece in season.shop.pieces {
+    if customers.get(if at is 8 | 11 { 0 } else { at }) is some(wearer) {
+      expect piece.place == :out(wearer, if wearer.tardy { 29 } else { 27 })
+    } else {
+      expect piece.place == :rack
+    }
+  }
+}
+
 test "renown brings an extra customer to each party" {
   var season = Season.new(1)
   _ = season.hold_party()

@@ -143,6 +143,21 @@ pub fn Shop.start_day(edit self, day: Int) {
   }
 }
 
+// Whether a piece that was in one place on the first day is where it should be on the last, if
+// nobody touched it in between. One that's overdue comes back the next morning.
+pub spec fn kept_schedule(was: Place, now: Place, first: Int, last: Int) -> Bool {
+  if last <= first { return now == was }
+  match was {
+    :out(_, due) => {
+      back = max(due, first + 1)
+      if last < back { return now == was }
+      if last < back + 2 { now is :laundry(ready) and ready == back + 2 } else { now == :rack }
+    }
+    :laundry(ready) => if last < ready { now == was } else { now == :rack }
+    :rack | :fitted(_) => now == was
+  }
+}
+
 // Pays to have a piece that's in the laundry cleaned at once.
 pub fn Shop.rush(edit self, at: Size) {
   require at < @pieces.size
