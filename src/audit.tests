@@ -3,14 +3,16 @@
 import random { Rng }
 import ./game { Game }
 import ./garments { Color, Garment, Kind, Outfit, Trim }
-import ./memory { Look }
+import ./helpers { paragraphs }
+import ./memory { Look, Memory, memories }
+import ./page { Page }
 import ./season { Season }
 import ./town { Party, Person }
 
 type Ledger {
   back_on: Map<Int, Int> = Map(),  // the day on which each rented piece is returned
   rushed: Set<Int> = Set(),
-  known: List<(Person, Look)> = [],
+  known: Set<(Person, Memory)> = Set(),
   rentals: Int = 0,
 }
 
@@ -48,8 +50,9 @@ fn Ledger.check_rentals(edit self, season: Season) {
   }
 }
 
-// After a party: customers wore the pieces fitted to them, and the new wishes copy known looks.
-fn Ledger.check_evening(edit self, before: Season, after: Season) {
+// After a party: customers wore the pieces fitted to them, people know just what they saw or what
+// the column printed, and the new wishes copy known looks.
+fn Ledger.check_evening(edit self, before: Season, after: Season, column: Page) {
   evening = after.past[after.past.size - 1]
   for guest in before.customers_at(before.tonight) {
     fitted = before.shop.pieces.filter(piece => piece.place == :fitted(guest.person))
@@ -57,17 +60,29 @@ fn Ledger.check_evening(edit self, before: Season, after: Season) {
     expect Set.of(worn.garments()) == Set.of(fitted.map(piece => piece.garment))
   }
 
-  for look in evening.looks {
-    for witness in evening.looks { @known.push((witness.wearer, look)) }
+  for person in Person.all {
+    was_there = evening.looks.any(look => look.wearer == person)
+    for look in evening.looks {
+      if was_there {
+        @known.add((person, Memory { look, party: before.tonight, source: :saw }))
+      } else if person.reads and describes(column, look) {
+        @known.add((person, Memory { look, party: before.tonight, source: :read }))
+      }
+    }
   }
 
-  for look in evening.praised {
-    for reader in Person.all.filter(person => person.reads) { @known.push((reader, look)) }
-  }
-
+  expect @known
+    == Set.of(Person.all.flat_map(person => memories(person, after.past).map(one => (person, one))))
   for guest in after.guests {
-    if guest.wish is :imitate(memory) { expect @known.has((guest.person, memory.look)) }
+    if guest.wish is :imitate(memory) { expect @known.has((guest.person, memory)) }
   }
+}
+
+// Whether the column, as it was printed, gives this look piece by piece.
+fn describes(column: Page, look: Look) -> Bool {
+  paragraphs(column).any(item => {
+    item.contains("to {look.wearer.title}, ") and item.contains(": {look.outfit}.")
+  })
 }
 
 test "no run of commands breaks the rules" {
@@ -88,7 +103,8 @@ test "no run of commands breaks the rules" {
     ledger.check_rentals(before)
     report = game.respond("party anyway") else panic("the line isn't blank")
     expect report.lines.all(row => row.size < 80)
-    ledger.check_evening(before, game.season)
+    column = game.respond("column") else panic("the line isn't blank")
+    ledger.check_evening(before, game.season, column)
   }
 
   expect game.is_finished() and ledger.rentals > 2 * game.season.shop.pieces.size

@@ -53,6 +53,10 @@ fn quip(lines: [Text], party: Party, item: Int = 0) -> Str {
 
 // `past` is the evenings before this one.
 pub fn review(room: Room, guests: [Guest], past: [Evening]) -> Page {
+  claim every place, look in room.praised(past) {
+    result.includes(Page.of(notice(place, look, room.party, guests)))
+  }
+
   var page = Page.new()
   page.heading("The Lorgnette: Mrs. Magpie on {room.party.title}")
   page.say(scene(room.party))
@@ -62,22 +66,30 @@ pub fn review(room: Room, guests: [Guest], past: [Evening]) -> Page {
   page
 }
 
-// Praised looks are given piece by piece, which is how a reader comes to know them.
 fn praise(room: Room, guests: [Guest], past: [Evening]) -> Page {
+  claim every place, look in room.praised(past) {
+    result.includes(Page.of(notice(place, look, room.party, guests)))
+  }
+
   praised = room.praised(past)
-  best = praised.first() else return Page.of("Of the costumes, the kindest word is none.")
-  var page = Page.of("The night belonged to {portrait(best, guests)} {quip(raptures, room.party)}")
-  if praised.get(1) is some(second) {
-    page.append(Page.of("A nod, too, to {portrait(second, guests)}"))
+  if praised.is_empty() { return Page.of("Of the costumes, the kindest word is none.") }
+  var page = Page.new()
+  for place, look in praised {
+    page.append(Page.of(notice(place, look, room.party, guests)))
   }
 
   page
 }
 
-fn portrait(look: Look, guests: [Guest]) -> Text {
+// A praised look is given piece by piece, which is how a reader comes to know it.
+pub fn notice(place: Int, look: Look, party: Party, guests: [Guest]) -> Text {
+  claim result.contains(look.wearer.title) and result.contains("{look.outfit}")
+
   is_ours = guests.any(guest => guest.person == look.wearer and guest.is_customer())
   maker = if is_ours { "the little rental shop" } else { "Grimsby's" }
-  "{look.wearer.title}, {at_a_glance(look.outfit)} from {maker}: {look.outfit}."
+  portrait = "{look.wearer.title}, {at_a_glance(look.outfit)} from {maker}: {look.outfit}."
+  if place > 0 { return "A nod, too, to {portrait}" }
+  "The night belonged to {portrait} {quip(raptures, party)}"
 }
 
 // Each mortified guest is named, along with those of their twins who haven't had their turn.

@@ -157,6 +157,15 @@ fn Game.report_work(self, verb: Str, at: Size) -> Page {
 }
 
 fn Game.hold_party(edit self, is_forced: Bool) -> Page {
+  // Each look that readers will remember is in the column that the player is shown.
+  claim if succeeds {
+    evening = @season.past[@season.past.size - 1]
+    guests = (old @season).guests_at(evening.party)
+    every place, look in evening.praised {
+      result.includes(Page.of(column.notice(place, look, evening.party, guests)))
+    }
+  }
+
   party = @season.tonight
   waiting =
     @season.customers_at(party).filter(guest => @season.shop.fitting(guest.person).is_empty())

@@ -78,16 +78,33 @@ pub proof fn nobody_is_mortified_alone(room: Room, look: Look, twin: Look) {
   garments.resemblance_is_mutual(look.outfit, twin.outfit)
 }
 
+fn Room.style_of(self, look: Look, past: [Evening]) -> Int { style(@remarks(look, past)) }
+
+spec fn Room.outranks(self, look: Look, other: Look, past: [Evening]) -> Bool {
+  lead = @style_of(look, past) - @style_of(other, past)
+  lead > 0 or (lead == 0 and look.wearer.fee > other.wearer.fee)
+}
+
 // The two most stylish looks that are good enough, with the best first. A tie goes to the wearer
 // who pays more for their clothes, since the column is a snob.
 pub fn Room.praised(self, past: [Evening]) -> List<Look> {
   claim every look in result { @looks.has(look) and not has_twin(look, @looks) }
+  claim every look in result { @style_of(look, past) >= 5 }
+  claim result.size <= 2
+  claim if result.size == 2 { not @outranks(result[1], result[0], past) }
+
+  // A worthy look is only passed over for two that are at least as good.
+  claim every look in @looks {
+    if not has_twin(look, @looks) and @style_of(look, past) >= 5 and not result.has(look) {
+      result.size == 2 and not @outranks(look, result[1], past)
+    }
+  }
 
   var worthy = @looks.filter(look => {
-    @twin_of(look) is none and style(@remarks(look, past)) >= praise_threshold
+    @twin_of(look) is none and @style_of(look, past) >= praise_threshold
   })
 
-  worthy.sort_by(look => (-style(@remarks(look, past)), -look.wearer.fee))
+  worthy.sort_by(look => (-@style_of(look, past), -look.wearer.fee))
   worthy.truncate(2)
   worthy
 }

@@ -31,6 +31,13 @@ test "the column praises two looks, by style and then by purse" {
   expect room.praised([]).map(look => look.wearer) == [:kit, :ada]
 }
 
+test "praise takes five style" {
+  four = Look { wearer: :ada, outfit: outfit(:blue, [:ears, :whiskers, :tail]) }
+  five = Look { ..four, wearer: :felix }
+  expect style(supper([four]).remarks(four, [])) == 4 and supper([four]).praised([]).is_empty()
+  expect style(supper([five]).remarks(five, [])) == 5 and supper([five]).praised([]) == [five]
+}
+
 test "a look is stale to its wearer's eye, or to half the room's" {
   past = [Evening { party: :supper, looks: [vampire(:ada, :black)], praised: [] }]
   repeat = vampire(:kit, :black)

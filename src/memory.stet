@@ -28,9 +28,23 @@ pub spec fn truly_knows(person: Person, past: [Evening], memory: Memory) -> Bool
   }
 }
 
+// A guest takes away the whole room, and a reader who wasn't there all that was praised.
+spec fn holds_all_of(known: [Memory], person: Person, evening: Evening) -> Bool {
+  party = evening.party
+  if any look in evening.looks { look.wearer == person } {
+    return every look in evening.looks { known.has(Memory { look, party, source: :saw }) }
+  }
+
+  not person.reads
+    or every look in evening.praised { known.has(Memory { look, party, source: :read }) }
+}
+
 // Oldest first. They include the person's own outfits.
 pub fn memories(person: Person, past: [Evening]) -> List<Memory> {
   claim every memory in result { truly_knows(person, past, memory) }
+
+  // Nothing is forgotten.
+  claim every evening in past { holds_all_of(result, person, evening) }
 
   var known = List<Memory>()
   for evening in past {

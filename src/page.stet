@@ -39,7 +39,13 @@ pub fn Page.columns(edit self, rows: [List<Text>]) {
   for line in unicode.format_table(rows, []).lines() { @lines.push("  {line.trim_end()}") }
 }
 
+pub spec fn Page.includes(self, part: Page) -> Bool {
+  every line in part.lines { @lines.has(line) }
+}
+
 pub fn Page.append(edit self, other: Page) {
+  claim @includes(old self) and @includes(other)
+
   if other.lines.is_empty() { return }
   @gap()
   @lines.extend(other.lines)

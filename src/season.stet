@@ -51,6 +51,10 @@ pub type Season {
 }
   // Nobody asks to copy an outfit that they neither saw nor read about.
   claim every guest in @guests { is_informed(guest.wish, guest.person, @past) }
+  // The column only describes looks that were there, and has room for two.
+  claim every evening in @past {
+    evening.praised.size <= 2 and every look in evening.praised { evening.looks.has(look) }
+  }
 
 pub fn Season.new(seed: Int) -> Season {
   garments = opening_stock.map(((color, kind)) => Garment { kind, color })
@@ -139,6 +143,8 @@ pub fn Season.hold_party(edit self) -> List<Receipt> {
   // The evening is remembered as it was.
   claim @past.size == (old @past).size + 1 and @past[..@past.size - 1] == old @past
   claim @past[@past.size - 1].looks == (old self).room().looks
+  claim @past[@past.size - 1].party == old @tonight
+  claim @past[@past.size - 1].praised == (old self).room().praised(old @past)
 
   // Every piece worn goes out, and all of them keep to their days until the next party.
   claim @tonight == ((old @tonight).next() else old @tonight)
