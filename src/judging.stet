@@ -78,7 +78,7 @@ pub proof fn nobody_is_mortified_alone(room: Room, look: Look, twin: Look) {
   garments.resemblance_is_mutual(look.outfit, twin.outfit)
 }
 
-fn Room.style_of(self, look: Look, past: [Evening]) -> Int { style(@remarks(look, past)) }
+pub fn Room.style_of(self, look: Look, past: [Evening]) -> Int { style(@remarks(look, past)) }
 
 spec fn Room.outranks(self, look: Look, other: Look, past: [Evening]) -> Bool {
   lead = @style_of(look, past) - @style_of(other, past)

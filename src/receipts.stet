@@ -1,6 +1,6 @@
 // What a customer makes of their evening, and what that earns the shop.
 import ./guests { Guest }
-import ./judging { Room, has_twin, style }
+import ./judging { Room, has_twin }
 import ./memory { Evening, Look }
 import ./town { Person }
 
@@ -18,17 +18,38 @@ pub table Verdict | renown: Int | fee_percent: Size {
 pub fn verdict(guest: Guest, room: Room, past: [Evening]) -> Verdict {
   claim (result == :mortified)
     == (room.look_of(guest.person) is some(look) and has_twin(look, room.looks))
+  claim (result == :stayed_home) == every look in room.looks { look.wearer != guest.person }
+
+  // The full fee is paid for a wish that the outfit worn grants, and a tip takes eight style.
+  claim if room.look_of(guest.person) is some(look) and result != :mortified {
+    (result is :pleased | :delighted) == guest.wish.is_granted(look.outfit, guest.person, past)
+      and (result == :disappointed or (result == :delighted) == (room.style_of(look, past) >= 8))
+  }
 
   look = room.look_of(guest.person) else return :stayed_home
   if room.twin_of(look) is not none { return :mortified }
   if not guest.wish.is_granted(look.outfit, guest.person, past) { return :disappointed }
-  if style(room.remarks(look, past)) >= delight_threshold { :delighted } else { :pleased }
+  if room.style_of(look, past) >= delight_threshold { :delighted } else { :pleased }
 }
 
 pub data Receipt { customer: Person, verdict: Verdict, crowns: Size, renown: Int }
 
 // The column's best look adds two renown, and its second one.
 pub fn receipt(customer: Person, verdict: Verdict, praised: [Look]) -> Receipt {
+  claim result.customer == customer and result.verdict == verdict
+  claim result.crowns == match verdict {
+    :mortified | :stayed_home => 0
+    :disappointed => customer.fee / 2
+    :pleased => customer.fee
+    :delighted => customer.fee + customer.fee / 2
+  }
+
+  claim if praised.size <= 2 {
+    is_best = praised.get(0)?.wearer == customer
+    is_second = praised.get(1)?.wearer == customer
+    result.renown == verdict.renown + if is_best { 2 } else if is_second { 1 } else { 0 }
+  }
+
   rank = praised.find_where(look => look.wearer == customer)
   publicity = if rank is some(place) { 2 - place } else { 0 }
   crowns = customer.fee * verdict.fee_percent / 100

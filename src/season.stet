@@ -146,6 +146,16 @@ pub fn Season.hold_party(edit self) -> List<Receipt> {
   claim @past[@past.size - 1].party == old @tonight
   claim @past[@past.size - 1].praised == (old self).room().praised(old @past)
 
+  // Each customer is judged in that room, and the shop gains just what the receipts say.
+  claim result.size == (old self).customers_at(old @tonight).size
+  claim every at, guest in (old self).customers_at(old @tonight) {
+    judged = verdict(guest, (old self).room(), old @past)
+    result[at] == receipt(guest.person, judged, @past[@past.size - 1].praised)
+  }
+
+  claim @shop.crowns == old @shop.crowns + result.sum(paid => paid.crowns)
+  claim @renown == old @renown + result.sum(paid => paid.renown)
+
   // Every piece worn goes out, and all of them keep to their days until the next party.
   claim @tonight == ((old @tonight).next() else old @tonight)
   claim @shop.pieces.size == (old @shop.pieces).size
@@ -172,10 +182,12 @@ pub fn Season.hold_party(edit self) -> List<Receipt> {
 
 // Sends each customer off in their pieces, and takes their money.
 fn settle(edit shop: Shop, receipts: [Receipt], party: Party) {
+  claim shop.crowns == old shop.crowns + receipts.sum(paid => paid.crowns)
   claim shop.pieces.size == (old shop.pieces).size
   claim every at, piece in old shop.pieces { is_settled(piece, shop.pieces[at], receipts, party) }
 
   for done, paid in receipts {
+    invariant shop.crowns == old shop.crowns + receipts[..done].sum(each => each.crowns)
     invariant shop.pieces.size == (old shop.pieces).size
     invariant every at, piece in old shop.pieces {
       is_settled(piece, shop.pieces[at], receipts[..done], party)

@@ -53,6 +53,19 @@ test "a party sends out every customer's pieces, and no others" (seed: u8) {
   }
 }
 
+test "the column's best look adds to the shop's renown, and the fee goes in the till" {
+  var season = Season.new(1)
+  season.guests = [
+    Guest { person: :kit, party: :supper, wish: :disguise(:ghost), from_rival: none },
+  ]
+
+  // These are the white hood, veil and robe.
+  for at in [2, 7, 13] { season.shop.fit(:kit, at) }
+  expect season.hold_party()
+    == [Receipt { customer: :kit, verdict: :pleased, crowns: 9, renown: 3 }]
+  expect season.renown == 3 and season.shop.crowns == opening_crowns + 9
+}
+
 test "renown brings an extra customer to each party" {
   var season = Season.new(1)
   _ = season.hold_party()
