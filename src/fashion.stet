@@ -1,7 +1,7 @@
 // What the column has declared to be in this week.
 import ./disguises { Disguise, recognize }
 import ./garments { Color, Trim, fancy_trims }
-import ./memory { Evening }
+import ./memory { Evening, Look }
 
 pub data Fashion { disguise: Disguise? = none, color: Color? = none, trim: Trim? = none }
 
@@ -15,11 +15,23 @@ pub Fashion is Shown {
   }
 }
 
+fn tally<T: Equal>(votes: [T], choice: T) -> Int { votes.count(vote => vote == choice) }
+
 // The most frequent vote, and of those the latest. The column is bored by what's in already.
 fn winner<T: Equal + Copy>(votes: [T], current: T?) -> T? {
+  claim if result is some(chosen) { votes.has(chosen) and result != current }
+  claim every vote in votes {
+    current == some(vote) or (result is some(chosen) and tally(votes, vote) <= tally(votes, chosen))
+  }
+
   var best: T? = none, most = 0
-  for vote in votes {
-    count = votes.count(other => other == vote)
+  for at, vote in votes {
+    invariant if best is some(chosen) { most == tally(votes, chosen) } else { most == 0 }
+    invariant every seen in votes[..at] {
+      current == some(seen) or (best is not none and tally(votes, seen) <= most)
+    }
+
+    count = tally(votes, vote)
     if current != some(vote) and count >= most {
       best = vote
       most = count
@@ -29,12 +41,42 @@ fn winner<T: Equal + Copy>(votes: [T], current: T?) -> T? {
   best
 }
 
+spec fn any_praised(week: [Evening], fits: fn(Look) -> Bool) -> Bool {
+  any evening in week {
+    any look in evening.praised { fits(look) }
+  }
+}
+
 // Each praised look of the week votes for what it shows, and an evening's best votes twice.
 pub fn Fashion.after(self, week: [Evening]) -> Fashion {
+  // Nothing comes into fashion unless the column praised it that week.
+  claim if result.disguise is some(disguise) {
+    any_praised(week, look => recognize(look.outfit) == :whole(disguise))
+  }
+
+  claim if result.color is some(color) {
+    any_praised(week, look => look.outfit.main_color() == color)
+  }
+
+  claim if result.trim is some(trim) { any_praised(week, look => look.outfit.shows(trim)) }
+
+  // Nothing lasts two weeks.
+  claim result.disguise is none or result.disguise != @disguise
+  claim result.color is none or result.color != @color
+  claim result.trim is none or result.trim != @trim
+
   looks = week.flat_map(evening => copy evening.praised + copy evening.praised.first_items(1))
   disguises = looks.filter_map(look => recognize(look.outfit).disguise())
   colors = looks.filter_map(look => look.outfit.main_color())
   trims = looks.flat_map(look => fancy_trims.filter(trim => look.outfit.shows(trim)))
+  prove every look in looks {
+    any evening in week { evening.praised.has(look) }
+  }
+
+  prove every trim in trims {
+    any look in looks { look.outfit.shows(trim) }
+  }
+
   Fashion {
     disguise: winner(disguises, @disguise),
     color: winner(colors, @color),

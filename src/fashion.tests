@@ -19,6 +19,17 @@ test "a tie goes to the later evening" {
   expect "{Fashion {}.after(week)}" == "the ghost, white, lace"
 }
 
+test "a tie within an evening goes to its best look" {
+  bat = outfit(:black, [:ears, :fangs, :wings])
+  week = [praising([bat, ghost()]), praising([cat(), ghost()])]
+  expect "{Fashion {}.after(week)}" == "the cat, blue, lace"
+}
+
+test "three seconds outvote a best" {
+  seconds = [Color.black, :gold, :green].map(color => praising([outfit(color, [:wand]), ghost()]))
+  expect "{Fashion {}.after(seconds + [praising([cat()])])}" == "the ghost, white, lace"
+}
+
 test "nothing stays in fashion for two weeks running" {
   week = [praising([cat(), ghost()])]
   expect Fashion {}.after(week).after(week) == Fashion { disguise: :ghost, color: :white }

@@ -156,6 +156,14 @@ pub fn Season.hold_party(edit self) -> List<Receipt> {
   claim @shop.crowns == old @shop.crowns + result.sum(paid => paid.crowns)
   claim @renown == old @renown + result.sum(paid => paid.renown)
 
+  // The fashion only changes with the week, and follows from that week's evenings alone.
+  claim @fashion
+    == if @tonight.week() == (old @tonight).week() {
+      old @fashion
+    } else {
+      (old @fashion).after(@past.filter(evening => evening.party.week() == @tonight.week() - 1))
+    }
+
   // Every piece worn goes out, and all of them keep to their days until the next party.
   claim @tonight == ((old @tonight).next() else old @tonight)
   claim @shop.pieces.size == (old @shop.pieces).size

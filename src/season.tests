@@ -1,4 +1,4 @@
-import ./shop { Place }
+import ./helpers { outfit }
 
 fn Season.first_customer(self) -> Person { @customers_at(@tonight)[0].person }
 
@@ -72,6 +72,24 @@ test "renown brings an extra customer to each party" {
   season.renown = renown_for_extra_custom(2) + 2 * Party.regatta.customers
   _ = season.hold_party()
   expect season.customers_at(:opera).size == Party.opera.customers + 1
+}
+
+test "the fashion follows last week's column, however much was praised before" {
+  var season = Season.new(1)
+  while season.tonight != :grotto { _ = season.hold_party() }
+  cat = Look { wearer: :ada, outfit: outfit(:blue, [:ears, :whiskers, :tail], :lace) }
+  ghost = Look { wearer: :kit, outfit: outfit(:white, [:hood, :veil, :robe]) }
+
+  // The cat is praised on five evenings of the first two weeks, and the ghost on one of the third.
+  season.fashion = Fashion {}
+  season.guests = []
+  season.past = Party.all[..6].map(party => {
+    look = if party == :rogues { ghost } else { cat }
+    Evening { party, looks: [look], praised: [look] }
+  })
+
+  _ = season.hold_party()
+  expect season.fashion == Fashion { disguise: :ghost, color: :white }
 }
 
 test "gossip is paid for once for each party" {
