@@ -24,6 +24,9 @@ pub fn invite(
   edit rng: Rng,
 ) -> List<Guest> {
   claim every guest in result { is_informed(guest.wish, guest.person, past) }
+  claim every guest in result {
+    guest.party == party and guest.wish.is_prompted(guest.person, party, past, fashion)
+  }
 
   var guests = List<Guest>()
   for at, person in rng.sample(Person.all, party.guests) {

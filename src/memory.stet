@@ -64,11 +64,19 @@ pub fn reminder(person: Person, past: [Evening], outfit: Outfit) -> Memory? {
   memories(person, past).last_where(memory => are_twins(memory.look.outfit, outfit))
 }
 
+pub spec fn is_admirable(person: Person, past: [Evening], memory: Memory) -> Bool {
+  memory.look.wearer == person.idol or any evening in past {
+    evening.party == memory.party and evening.praised.has(memory.look)
+  }
+}
+
 // The looks by others that this person knows of and admires: their idol's, and the praised ones.
 pub fn admired(person: Person, past: [Evening]) -> List<Memory> {
   claim every memory in result {
     truly_knows(person, past, memory) and memory.look.wearer != person
   }
+
+  claim every memory in result { is_admirable(person, past, memory) }
 
   memories(person, past).filter(memory => {
     wearer = memory.look.wearer

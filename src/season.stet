@@ -51,6 +51,10 @@ pub type Season {
 }
   // Nobody asks to copy an outfit that they neither saw nor read about.
   claim every guest in @guests { is_informed(guest.wish, guest.person, @past) }
+  // The requests follow last week's looks and this week's fashion.
+  claim every guest in @guests {
+    guest.wish.is_prompted(guest.person, guest.party, @past, @fashion)
+  }
   // The column only describes looks that were there, and has room for two.
   claim every evening in @past {
     evening.praised.size <= 2 and every look in evening.praised { evening.looks.has(look) }
@@ -69,7 +73,6 @@ pub fn renown_for_extra_custom(week: Int) -> Int { 12 * max(week - 1, 1) }
 fn Season.take_bookings(edit self) {
   week = @tonight.week()
   extra = if @renown >= renown_for_extra_custom(week) { 1 } else { 0 }
-  @guests.clear()
   for party in Party.all.filter(party => party.week() == week) {
     @guests.extend(invite(party, party.customers + extra, @past, @fashion, edit @rng))
   }
@@ -156,6 +159,9 @@ pub fn Season.hold_party(edit self) -> List<Receipt> {
   claim @shop.crowns == old @shop.crowns + result.sum(paid => paid.crowns)
   claim @renown == old @renown + result.sum(paid => paid.renown)
 
+  // A week's requests stand until it ends.
+  claim if @tonight.week() == (old @tonight).week() { @guests == old @guests }
+
   // The fashion only changes with the week, and follows from that week's evenings alone.
   claim @fashion
     == if @tonight.week() == (old @tonight).week() {
@@ -229,6 +235,7 @@ fn Season.move_on(edit self) {
   @tonight = next
   @has_gossip = false
   if last.ends_week() {
+    @guests.clear()
     @fashion = @fashion.after(@past.filter(evening => evening.party.week() == last.week()))
     @take_bookings()
   }

@@ -1,4 +1,6 @@
 import ./helpers { outfit }
+import ./memory { Source }
+import ./wishes { Wish }
 
 fn Season.first_customer(self) -> Person { @customers_at(@tonight)[0].person }
 
@@ -90,6 +92,24 @@ test "the fashion follows last week's column, however much was praised before" {
 
   _ = season.hold_party()
   expect season.fashion == Fashion { disguise: :ghost, color: :white }
+}
+
+test "last week's looks and the new fashion reach the bookings" {
+  var wishes = List<Wish>()
+  for seed in 0..10 {
+    var season = Season.new(seed)
+    while not season.is_over {
+      wishes.extend(season.customers_at(season.tonight).map(guest => guest.wish))
+      _ = season.hold_party()
+    }
+  }
+
+  for source in Source.all {
+    expect wishes.any(wish => wish is :imitate(memory) and memory.source == source)
+  }
+
+  expect wishes.any(wish => wish is :color(_)) and wishes.any(wish => wish is :trim(_))
+  expect wishes.has(:novelty)
 }
 
 test "gossip is paid for once for each party" {

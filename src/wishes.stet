@@ -3,7 +3,7 @@ import random { Rng }
 import ./disguises { Disguise, recognize }
 import ./fashion { Fashion }
 import ./garments { Color, Outfit, Trim, resemblance }
-import ./memory { Evening, Memory, admired, memories, truly_knows }
+import ./memory { Evening, Memory, admired, is_admirable, memories, truly_knows }
 import ./town { Party, Person }
 
 // It's below the threshold for twins, so a copy can share a room with its model.
@@ -21,6 +21,24 @@ pub spec fn is_informed(wish: Wish, person: Person, past: [Evening]) -> Bool {
   if wish is :imitate(memory) { truly_knows(person, past, memory) }
 }
 
+// Whether last week gave this person cause for the wish. Anyone may ask for a disguise.
+pub spec fn Wish.is_prompted(
+  self,
+  person: Person,
+  party: Party,
+  past: [Evening],
+  fashion: Fashion,
+) -> Bool {
+  match self {
+    :imitate(memory) => memory.party.week() == party.week() - 1
+      and memory.look.wearer != person
+      and is_admirable(person, past, memory)
+    :color(color) => person.reads and fashion.color == color
+    :trim(trim) => person.reads and fashion.trim == trim
+    :disguise(_) | :novelty => true
+  }
+}
+
 pub fn make_wish(
   person: Person,
   party: Party,
@@ -29,6 +47,7 @@ pub fn make_wish(
   edit rng: Rng,
 ) -> Wish {
   claim is_informed(result, person, past)
+  claim result.is_prompted(person, party, past, fashion)
 
   models = admired(person, past).filter(memory => memory.party.week() == party.week() - 1)
   if not models.is_empty() and rng.below(100) < 45 {

@@ -10,9 +10,12 @@ fn first_week() -> List<Evening> {
   [Evening { party: :regatta, looks: [star], praised: [star] }]
 }
 
-fn many_wishes(person: Person, party: Party) -> List<Wish> {
+fn many_wishes(
+  person: Person,
+  party: Party,
+  fashion: Fashion = Fashion { color: :gold, trim: :lace },
+) -> List<Wish> {
   var rng = random.new(1), wishes = List<Wish>()
-  fashion = Fashion { color: :gold, trim: :lace }
   for _ in 0..200 {
     wishes.push(make_wish(person, party, first_week(), fashion, edit rng))
   }
@@ -28,6 +31,16 @@ test "a reader's wishes follow last week's column" {
 
 test "someone who saw and read nothing just asks for a disguise" {
   expect many_wishes(:basil, :seance).all(wish => wish is :disguise(_))
+}
+
+test "the disguise in fashion draws readers, and nobody else" {
+  fashion = Fashion { disguise: :mermaid }
+  usual = many_wishes(:cora, :rogues, Fashion {}).count(wish => wish == :disguise(:mermaid))
+  asked = many_wishes(:cora, :rogues, fashion).count(wish => wish == :disguise(:mermaid))
+
+  // About a fifth of a reader's 200 wishes should be for it.
+  expect usual < 10 and asked > 25
+  expect many_wishes(:basil, :rogues, fashion) == many_wishes(:basil, :rogues, Fashion {})
 }
 
 test "a look is only copied in the week after it was worn" {
