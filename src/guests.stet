@@ -16,6 +16,15 @@ pub data Guest {
 
 pub fn Guest.is_customer(self) -> Bool { @from_rival is none }
 
+// Whether the outfit has just the model's pieces, each in its own color or the wearer's favorite.
+spec fn is_recolored(outfit: Outfit, model: Outfit, wearer: Person) -> Bool {
+  every slot: Slot {
+    outfit.at(slot) == model.at(slot)
+      or (model.at(slot) is some(piece)
+        and outfit.at(slot) == Garment { ..piece, color: wearer.favorite })
+  }
+}
+
 pub fn invite(
   party: Party,
   customers: Size,
@@ -26,6 +35,13 @@ pub fn invite(
   claim every guest in result { is_informed(guest.wish, guest.person, past) }
   claim every guest in result {
     guest.party == party and guest.wish.is_prompted(guest.person, party, past, fashion)
+  }
+
+  // Grimsby's copies are of the very look that the guest remembers.
+  claim every guest in result {
+    if guest.wish is :imitate(memory) and guest.from_rival is some(outfit) {
+      is_recolored(outfit, memory.look.outfit, guest.person)
+    }
   }
 
   var guests = List<Guest>()
@@ -67,6 +83,8 @@ fn rival_outfit(wish: Wish, person: Person, party: Party, edit rng: Rng) -> Outf
 
 // The same pieces, with about a third of them in the wearer's favorite color.
 fn rival_copy(model: Outfit, person: Person, edit rng: Rng) -> Outfit {
+  claim is_recolored(result, model, person)
+
   var outfit = model
   for garment in model.garments() {
     if rng.below(3) == 0 { outfit.put_on(Garment { ..garment, color: person.favorite }) }
