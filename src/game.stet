@@ -9,7 +9,7 @@ import ./mirror
 import ./page { Page, crowns, in_prose }
 import ./screens
 import ./season { Season }
-import ./shop { Refusal }
+import ./shop { Piece, Refusal }
 import ./town { Person }
 
 pub type Game { pub readonly season: Season, latest_column: Page? = none, has_quit: Bool = false }
@@ -66,10 +66,7 @@ fn Game.carry_out(edit self, command: Command) -> Page {
       @season.shop.alter(at, alteration)
       @report_work("Altered", at)
     }
-    :rush(numbers) => {
-      for number in Set.of(numbers) { @season.shop.rush(@position(number)) }
-      Page.of("Cleaned, and back on the rack. You have {crowns(@season.shop.crowns)}.")
-    }
+    :rush(numbers) => @rush(numbers)
     :gossip => {
       @season.buy_gossip()
       screens.tonight(@season)
@@ -145,6 +142,36 @@ fn Game.undress(edit self, person: Person, numbers: [Int]) -> Page {
   }
 
   mirror.reflection(@season, guest)
+}
+
+spec fn obeys_rush(was: Piece, now: Piece, is_named: Bool) -> Bool {
+  if not is_named { return now == was }
+  was.place is :laundry(_) and now == Piece { ..was, place: :rack }
+}
+
+fn Game.rush(edit self, numbers: [Int]) -> Page {
+  // Just the pieces named go from the laundry to the rack, at two crowns each.
+  claim @season.shop.pieces.size == (old @season.shop.pieces).size
+  claim if succeeds {
+    every at, piece in old @season.shop.pieces {
+      obeys_rush(piece, @season.shop.pieces[at], numbers.has(at + 1))
+    }
+  }
+
+  claim if succeeds {
+    @season.shop.crowns == old @season.shop.crowns - 2 * Set.of(numbers).size
+  }
+
+  distinct = Set.of(numbers).keys()
+  for done, number in distinct {
+    invariant every at, piece in old @season.shop.pieces {
+      obeys_rush(piece, @season.shop.pieces[at], distinct[..done].has(at + 1))
+    }
+
+    @season.shop.rush(@position(number))
+  }
+
+  Page.of("Cleaned, and back on the rack. You have {crowns(@season.shop.crowns)}.")
 }
 
 // Describes a piece that was just bought or altered, and the outfit that it's part of.

@@ -53,6 +53,38 @@ test "Friday's cape can't go out on Saturday unless it's back and rushed" (seed:
   expect game.say("dress {game.name_of(0)} 9").contains("Wearing: black cape") == not wearer.tardy
 }
 
+// Pieces 1, 9 and 12 are in the laundry.
+fn with_laundry(till: Size) -> Game {
+  var game = Game.new(1)
+  for at in [0, 8, 11] { game.season.shop.fit(:ada, at) }
+  game.season.shop.rent(:ada, due: 1)
+  game.season.shop.start_day(1)
+  game.season.shop.pay(game.season.shop.crowns - till)
+  game
+}
+
+fn Game.in_laundry(self) -> List<Int> {
+  pieces = @season.shop.pieces
+  List.filled_by(pieces.size, at => at + 1).filter(number => pieces[number - 1].place != :rack)
+}
+
+test "a rush cleans every piece that it names, and each is paid for once" {
+  var game = with_laundry(till: 4)
+  expect game.say("rush 12 1 12") == "Cleaned, and back on the rack. You have 0 crowns."
+  expect game.in_laundry() == [9]
+}
+
+test "a rush that's refused for one piece cleans none" {
+  var game = with_laundry(till: 5)
+  (line, reason) = each(
+    ("rush 1 9 12", "You can't afford that with 5 crowns."),
+    ("rush 1 2", "Piece 2 is on the rack. Only a piece in the laundry can be rushed."),
+    ("rush 1 19", "There's no piece 19."),
+  )
+  expect game.say(line) == reason
+  expect game.in_laundry() == [1, 9, 12] and game.season.shop.crowns == 5
+}
+
 test "the column can be read again, and the last party ends the game" {
   var game = Game.new(1)
   expect game.say("column") == "There's no column until after the first party."

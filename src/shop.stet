@@ -165,6 +165,11 @@ pub fn Shop.rush(edit self, at: Size) {
     @pieces[other] == piece or (other == at and piece.place is :laundry(_))
   }
 
+  claim succeeds == ((old @pieces)[at].place is :laundry(_) and old @crowns >= 2)
+  claim if succeeds {
+    @pieces[at] == Piece { ..(old @pieces)[at], place: :rack } and @crowns == old @crowns - 2
+  }
+
   if @pieces[at].place is not :laundry(_) { fail Refusal.not_in_laundry(at) }
   @pay(rush_price)
   @pieces[at].place = :rack
