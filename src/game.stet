@@ -9,10 +9,38 @@ import ./mirror
 import ./page { Page, crowns, in_prose }
 import ./screens
 import ./season { Season }
-import ./shop { Piece, Refusal }
+import ./shop { Piece, Refusal, Shop }
 import ./town { Person }
 
 pub type Game { pub readonly season: Season, latest_column: Page? = none, has_quit: Bool = false }
+  // No command, now or added later, gets a piece back early or skips the laundry unpaid.
+  claim every method { keeps_pieces_away(old @season, @season) }
+  // Only a party changes what the town remembers, or puts money in the till.
+  claim every method {
+    @season.past.size > (old @season.past).size
+      or (@season.past == old @season.past
+        and @season.tonight == old @season.tonight
+        and @season.shop.crowns <= old @season.shop.crowns)
+  }
+
+spec fn keeps_pieces_away(before: Season, after: Season) -> Bool {
+  today = after.tonight.day
+  has_paid = after.shop.crowns <= before.shop.crowns - 2
+  after.shop.pieces.size >= before.shop.pieces.size and every at, piece in before.shop.pieces {
+    now = after.shop.pieces[at].place
+    now == piece.place or match piece.place {
+      :out(_, due) => (now is :laundry(ready) and due <= today and due + 2 <= ready)
+        or (now == :rack and due + 2 <= today)
+      :laundry(ready) => now == :rack and (ready <= today or has_paid)
+      :rack | :fitted(_) => true
+    }
+  }
+}
+
+spec fn leaves_away_pieces(before: Shop, after: Shop) -> Bool {
+  after.pieces.size == before.pieces.size
+    and every at, piece in before.pieces { piece.place.is_in_shop() or after.pieces[at] == piece }
+}
 
 data Declined { reason: Text }
 
@@ -107,9 +135,22 @@ fn Game.position(self, number: Int) -> Size {
 }
 
 fn Game.dress(edit self, person: Person, numbers: [Int]) -> Page {
+  claim if succeeds {
+    every number in numbers {
+      @season.shop.pieces.get(number - 1)?.place == :fitted(person)
+    }
+  }
+
   guest = @customer(person)
   var page = Page.new(), chosen = Map<Slot, Int>()
-  for number in numbers {
+  for done, number in numbers {
+    invariant leaves_away_pieces(old @season.shop, @season.shop)
+    invariant every fitted in numbers[..done] {
+      @season.shop.pieces.get(fitted - 1) is some(piece)
+        and piece.place == :fitted(person)
+        and chosen.get(piece.garment.kind.slot) == fitted
+    }
+
     at = @position(number)
     slot = @season.shop.pieces[at].garment.kind.slot
     earlier = chosen.get_or_insert(slot, number)
@@ -136,6 +177,8 @@ fn Game.undress(edit self, person: Person, numbers: [Int]) -> Page {
   }
 
   for slot in Slot.all {
+    invariant leaves_away_pieces(old @season.shop, @season.shop)
+
     if numbers.is_empty() or pieces.any(piece => piece.garment.kind.slot == slot) {
       @season.shop.unfit(person, slot)
     }

@@ -76,6 +76,12 @@ pub fn Shop.fit(edit self, person: Person, at: Size) {
   require at < @pieces.size
   claim succeeds == (old @pieces)[at].place.is_in_shop()
   claim if succeeds { @pieces[at].place == :fitted(person) }
+  claim @pieces.size == (old @pieces).size
+  claim every other, piece in old @pieces {
+    is_displaced = piece.is_fitted(person, (old @pieces)[at].garment.kind.slot)
+    @pieces[other].garment == piece.garment
+      and (other == at or is_displaced or @pieces[other] == piece)
+  }
 
   if not @pieces[at].place.is_in_shop() { fail Refusal.away(at) }
   @unfit(person, @pieces[at].garment.kind.slot)
@@ -83,6 +89,12 @@ pub fn Shop.fit(edit self, person: Person, at: Size) {
 }
 
 pub fn Shop.unfit(edit self, person: Person, slot: Slot) {
+  claim @pieces == (old @pieces).map(piece => if piece.is_fitted(person, slot) {
+    Piece { ..piece, place: :rack }
+  } else {
+    piece
+  })
+
   for edit piece in @pieces {
     if piece.is_fitted(person, slot) { piece.place = :rack }
   }
