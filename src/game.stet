@@ -13,6 +13,10 @@ import ./shop { Piece, Refusal, Shop }
 import ./town { Person }
 
 pub type Game { pub readonly season: Season, latest_column: Page? = none, has_quit: Bool = false }
+  // Only tonight's customers are fitted, so no piece is left in a fitting after the party.
+  claim every piece in @season.shop.pieces {
+    if piece.place is :fitted(person) { @season.serves_tonight(person) }
+  }
   // No command, now or added later, gets a piece back early or skips the laundry unpaid.
   claim every method { keeps_pieces_away(old @season, @season) }
   // Only a party changes what the town remembers, or puts money in the till.

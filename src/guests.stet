@@ -25,6 +25,12 @@ spec fn is_recolored(outfit: Outfit, model: Outfit, wearer: Person) -> Bool {
   }
 }
 
+pub spec fn nobody_comes_twice(guests: [Guest]) -> Bool {
+  every i, a in guests {
+    every j, b in guests { i == j or a.person != b.person or a.party != b.party }
+  }
+}
+
 pub fn invite(
   party: Party,
   customers: Size,
@@ -36,6 +42,8 @@ pub fn invite(
   claim every guest in result {
     guest.party == party and guest.wish.is_prompted(guest.person, party, past, fashion)
   }
+
+  claim nobody_comes_twice(result)
 
   // Grimsby's copies are of the very look that the guest remembers.
   claim every guest in result {

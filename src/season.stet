@@ -2,8 +2,8 @@
 import random { Rng }
 import ./fashion { Fashion }
 import ./garments { Color, Garment, Kind }
-import ./guests { Guest, invite }
-import ./judging { Room }
+import ./guests { Guest, invite, nobody_comes_twice }
+import ./judging { Room, has_twin }
 import ./memory { Evening, Look }
 import ./receipts { Receipt, receipt, verdict }
 import ./shop { Piece, Place, Shop, kept_schedule }
@@ -51,6 +51,7 @@ pub type Season {
 }
   // Nobody asks to copy an outfit that they neither saw nor read about.
   claim every guest in @guests { is_informed(guest.wish, guest.person, @past) }
+  claim nobody_comes_twice(@guests)
   // The requests follow last week's looks and this week's fashion.
   claim every guest in @guests {
     guest.wish.is_prompted(guest.person, guest.party, @past, @fashion)
@@ -71,9 +72,14 @@ pub fn Season.new(seed: Int) -> Season {
 pub fn renown_for_extra_custom(week: Int) -> Int { 12 * max(week - 1, 1) }
 
 fn Season.take_bookings(edit self) {
+  require @guests.is_empty()
+
   week = @tonight.week()
   extra = if @renown >= renown_for_extra_custom(week) { 1 } else { 0 }
-  for party in Party.all.filter(party => party.week() == week) {
+  for done, party in Party.all {
+    invariant every guest in @guests { Int(guest.party) < done }
+
+    if party.week() != week { continue }
     @guests.extend(invite(party, party.customers + extra, @past, @fashion, edit @rng))
   }
 }
@@ -154,6 +160,13 @@ pub fn Season.hold_party(edit self) -> List<Receipt> {
   claim every at, guest in (old self).customers_at(old @tonight) {
     judged = verdict(guest, (old self).room(), old @past)
     result[at] == receipt(guest.person, judged, @past[@past.size - 1].praised)
+  }
+
+  // Whoever was in the room with a twin is mortified, and nobody else is.
+  claim every paid in result {
+    looks = @past[@past.size - 1].looks
+    (paid.verdict == :mortified)
+      == any look in looks { look.wearer == paid.customer and has_twin(look, looks) }
   }
 
   claim @shop.crowns == old @shop.crowns + result.sum(paid => paid.crowns)
