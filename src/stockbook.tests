@@ -1,0 +1,211 @@
+// A plain stock book follows random commands, and the shop has to agree with it after each one:
+// where every piece is, what it looks like, and what's in the till. So a command that's wrongly
+// refused is caught too. The prices and days come from the handbook's words.
+import random { Rng }
+import ./alterations { families }
+import ./game { Game }
+import ./garments { Color, Garment, Kind, Trim }
+import ./shop { Piece }
+import ./town { Party, Person }
+
+type Order =
+  | buy(Color, Kind, customer: Person?)
+  | dye(Int, Color)
+  | trim(Int, Trim)
+  | recut(Int, Kind)
+  | dress(Person, List<Int>)
+  | undress(Person, List<Int>)
+  | rush(List<Int>)
+  | gossip
+
+fn Order.line(self) -> Text {
+  match self {
+    :buy(color, kind, none) => "buy {color.name} {kind.name}"
+    :buy(color, kind, some(person)) => "buy {color.name} {kind.name} for {person.name}"
+    :dye(number, color) => "dye {number} {color.name}"
+    :trim(number, trim) => "trim {number} {trim.name}"
+    :recut(number, kind) => "recut {number} {kind.name}"
+    :dress(person, numbers) => "dress {person.name} {spelled(numbers)}"
+    :undress(person, numbers) => "undress {person.name} {spelled(numbers)}"
+    :rush(numbers) => "rush {spelled(numbers)}"
+    :gossip => "gossip"
+  }
+}
+
+fn spelled(numbers: [Int]) -> Text { numbers.map(number => "{number}").join(" ") }
+
+data Entry { garment: Garment, fitted_to: Person? = none, loan: Loan? = none }
+data Loan { customer: Person, back: Int }
+data Refused {}
+
+type Book {
+  entries: List<Entry>,
+  till: Int,
+  today: Int,
+  customers: List<Person>,
+  has_gossip: Bool = false,
+}
+
+fn refuse_unless(is_allowed: Bool) {
+  if not is_allowed { fail Refused {} }
+}
+
+fn Book.pieces(self) -> List<Piece> {
+  @entries.map(entry => Piece {
+    garment: entry.garment,
+    place: match (entry.loan, entry.fitted_to) {
+      (some(loan), _) if @today < loan.back => :out(loan.customer, loan.back)
+      (some(loan), _) => :laundry(loan.back + 2)
+      (none, some(person)) => :fitted(person)
+      (none, none) => :rack
+    },
+  })
+}
+
+fn Book.entry(self, number: Int) -> Entry { @entries.get(number - 1) else fail Refused {} }
+
+fn Book.dress(edit self, person: Person, numbers: [Int]) {
+  slots = Set.of(numbers.map(number => @entry(number).garment.kind.slot))
+  refuse_unless(@customers.has(person) and slots.size == Set.of(numbers).size)
+  for at, edit entry in @entries {
+    if numbers.has(at + 1) {
+      refuse_unless(entry.loan is none)
+      entry.fitted_to = person
+    } else if entry.fitted_to == person and slots.has(entry.garment.kind.slot) {
+      entry.fitted_to = none
+    }
+  }
+}
+
+fn Book.alter(edit self, number: Int, altered: Garment, price: Int) {
+  refuse_unless(@entry(number).loan is none and @entry(number).garment != altered)
+  @entries[number - 1].garment = altered
+  @till -= price
+}
+
+// Fails if the order should be refused, and then the book is to be thrown away.
+fn Book.enter(edit self, order: Order) {
+  match order {
+    :buy(color, kind, customer) => {
+      @entries.push(Entry { garment: Garment { kind, color } })
+      @till -= kind.price
+      if customer is some(person) { @dress(person, [@entries.size]) }
+    }
+    :dye(number, color) => @alter(number, Garment { ..@entry(number).garment, color }, 2)
+    :trim(number, trim) =>
+      @alter(number, Garment { ..@entry(number).garment, trim }, if trim == :plain { 0 } else { 3 })
+    :recut(number, kind) => {
+      was = @entry(number).garment
+      refuse_unless(families.any(family => family.has(was.kind) and family.has(kind)))
+      @alter(number, Garment { ..was, kind }, 3)
+    }
+    :dress(person, numbers) => @dress(person, numbers)
+    :undress(person, numbers) => {
+      refuse_unless(
+        @customers.has(person) and numbers.all(number => @entry(number).fitted_to == person)
+      )
+      for at, edit entry in @entries {
+        if entry.fitted_to == person and (numbers.is_empty() or numbers.has(at + 1)) {
+          entry.fitted_to = none
+        }
+      }
+    }
+    :rush(numbers) => for number in Set.of(numbers) {
+      refuse_unless(@entry(number).loan is some(loan) and loan.back <= @today)
+      @entries[number - 1].loan = none
+      @till -= 2
+    }
+    :gossip => {
+      if not @has_gossip { @till -= 3 }
+      @has_gossip = true
+    }
+  }
+
+  refuse_unless(@till >= 0)
+}
+
+fn Book.hold_party(edit self, next_day: Int) {
+  for edit entry in @entries {
+    if entry.fitted_to.take() is some(customer) {
+      entry.loan = Loan { customer, back: @today + if customer.tardy { 3 } else { 1 } }
+    }
+
+    if entry.loan is some(loan) and loan.back + 2 <= next_day { entry.loan = none }
+  }
+
+  @today = next_day
+  @has_gossip = false
+}
+
+fn pick<T: Copy>(items: [T], edit rng: Rng) -> T { items[rng.below(items.size)] }
+
+// Most orders name a customer, and pieces that suit them, so that many are accepted.
+fn Book.random_order(self, edit rng: Rng) -> Order {
+  person = if rng.below(10) == 0 { pick(Person.all, edit rng) } else { pick(@customers, edit rng) }
+  every_number = List.filled_by(@entries.size + 2, number => number)
+  number = pick(every_number, edit rng)
+  worn = every_number.filter(one => @entries.get(one - 1)?.fitted_to == person)
+  lent = every_number.filter(one => @entries.get(one - 1)?.loan is not none)
+  match rng.below(24) {
+    0 => :buy(
+      pick(Color.all, edit rng),
+      pick(Kind.all, edit rng),
+      if rng.below(2) == 0 { person } else { none },
+    )
+    1 => :dye(number, pick(Color.all, edit rng))
+    2 => :trim(number, pick(Trim.all, edit rng))
+    3 | 4 => :recut(number, pick(Kind.all, edit rng))
+    5 => :gossip
+    6..=9 => :undress(person, rng.sample(worn + [number], rng.below(3)))
+    10..=12 => :rush(rng.sample(lent + [number], 1 + rng.below(3)))
+    else => :dress(person, List.filled_by(1 + rng.below(3), _ => pick(every_number, edit rng)))
+  }
+}
+
+// Returns the orders that were accepted.
+fn booked_season(seed: Int) -> List<Order> {
+  var game = Game.new(seed), rng = random.new(seed), accepted = List<Order>()
+  entries = game.season.shop.pieces.map(piece => Entry { garment: piece.garment })
+  var book = Book { entries, till: 40, today: Party.supper.day, customers: [] }
+  for party in Party.all {
+    book.customers = game.season.customers_at(party).map(guest => guest.person)
+    for _ in 0..15 {
+      order = book.random_order(edit rng)
+      _ = game.respond(order.line())
+      var draft = copy book
+      {
+        draft.enter(order)
+        book = draft
+        accepted.push(order)
+      } catch _ {}
+
+      expect game.season.shop.pieces == book.pieces() and game.season.shop.crowns == book.till
+    }
+
+    report = game.respond("party anyway") else panic("the line isn't blank")
+    book.hold_party((party.next() else party).day)
+    book.till += printed_takings(report.lines)
+    expect game.season.shop.pieces == book.pieces() and game.season.shop.crowns == book.till
+  }
+
+  accepted
+}
+
+// Adds up the rows such as "  Lady Ada is pleased  22 crowns  +1 renown".
+fn printed_takings(lines: [Text]) -> Int {
+  lines.sum(line => match line.words().list() {
+    [.., amount, "crowns", _, "renown"] => amount.to_int() else panic("it's a number")
+    else => 0
+  })
+}
+
+test "the shop agrees with a plain stock book" (seed: Int) { _ = booked_season(seed) }
+
+test "the stock book's seasons reach the orders that are seldom accepted" {
+  accepted = List.filled_by(20, seed => booked_season(seed)).flat_map(orders => orders)
+  expect accepted.any(order => order is :rush([_, _, ..]))
+  expect accepted.any(order => order is :undress(_, [_, _]))
+  expect accepted.any(order => order is :dress(_, [_, _, _]))
+  expect accepted.any(order => order is :recut(_, _))
+  expect accepted.any(order => order is :buy(_, _, some(_)))
+}
