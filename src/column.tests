@@ -1,5 +1,5 @@
-import ./garments { Color, Outfit }
-import ./helpers { flat, outfit }
+import ./garments { Color, Garment }
+import ./helpers { flat, outfit, paragraphs }
 import ./memory { Memory }
 import ./town { Person }
 
@@ -29,6 +29,42 @@ test "triplets make one scandal, and get no praise" {
   text = printed([ghost(:ada, :blue), ghost(:hugo, :blue), ghost(:mabel, :blue)])
   expect text.count("Horrors!") == 1 and text.contains("in Mayor Hugo and Aunt Mabel.")
   expect text.contains("the kindest word is none")
+}
+
+type Variation { is_blue: Bool, has_lantern: Bool, has_cape: Bool }
+
+// Ghosts with and without extra pieces make chains, in which a twin's twin may be no twin.
+test "the scandals name everyone who met a twin, and nobody else" (variations: [Variation; 5]) {
+  var looks = List<Look>()
+  for at, variation in variations {
+    var look = ghost(Person.all[at], if variation.is_blue { :blue } else { :white })
+    if variation.has_lantern { look.outfit.put_on(Garment { kind: :lantern, color: :gold }) }
+    if variation.has_cape { look.outfit.put_on(Garment { kind: :cape, color: :gold }) }
+    looks.push(look)
+  }
+
+  items = paragraphs(review(Room { party: :supper, fashion: Fashion {}, looks }, [], []))
+  for look in looks {
+    is_named = items.any(item => item.starts_with("Horrors!") and item.contains(look.wearer.title))
+    expect is_named == (looks.count(other => are_twins(look.outfit, other.outfit)) > 1)
+  }
+}
+
+test "Grimsby's gets the credit for its own customer" {
+  look = ghost(:kit, :blue)
+  guest = Guest { ..customer(:kit), from_rival: look.outfit }
+  expect printed([look], [guest]).contains("Kit the groom, a blue ghost from Grimsby's:")
+}
+
+test "a copy that isn't like its model goes unremarked" {
+  model = Memory {
+    look: Look { wearer: :hugo, outfit: outfit(:gold, [:cape]) },
+    party: :supper,
+    source: :saw,
+  }
+
+  guest = Guest { ..customer(:ada), wish: :imitate(model) }
+  expect not printed([ghost(:ada, :blue)], [guest]).contains("owed a good deal")
 }
 
 test "half a disguise, a copy and an absence are all noticed" {

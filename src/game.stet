@@ -231,6 +231,12 @@ fn Game.report_work(self, verb: Str, at: Size) -> Page {
 }
 
 fn Game.hold_party(edit self, is_forced: Bool) -> Page {
+  // Nobody is made to stay home unless the player says so, and nothing else holds up a party.
+  claim succeeds
+    == (is_forced or every guest in (old @season).customers_at(old @season.tonight) {
+      not (old @season.shop).fitting(guest.person).is_empty()
+    })
+
   // Each look that readers will remember is in the column that the player is shown.
   claim if succeeds {
     evening = @season.past[@season.past.size - 1]

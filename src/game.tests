@@ -1,4 +1,5 @@
 import ./helpers { flat }
+import ./town { Party }
 
 fn Game.say(edit self, line: Str) -> Text { flat(@respond(line) else Page.new()) }
 
@@ -83,6 +84,65 @@ test "a rush that's refused for one piece cleans none" {
   )
   expect game.say(line) == reason
   expect game.in_laundry() == [1, 9, 12] and game.season.shop.crowns == 5
+}
+
+test "a party waits for the last customer to be dressed" {
+  var game = Game.new(3)
+  _ = game.say("dress jasper 1")
+  expect game.say("party") == "Lady Ada would have to stay home. To allow that, say `party anyway`."
+  _ = game.say("dress ada 2")
+  expect game.say("party").starts_with("== The Lorgnette") and game.season.tonight == :regatta
+}
+
+test "the README's first night goes as it says" {
+  var game = Game.new(3)
+  expect game.season.customers_at(:supper).map(guest => guest.wish)
+    == [:disguise(:magician), :disguise(:magician)]
+  for line in [
+    "dress jasper 1 6 9",
+    "dress ada 10 12 16",
+    "dye 10 violet",
+    "buy violet domino for ada",
+    "gossip",
+  ] {
+    _ = game.say(line)
+  }
+
+  report = game.say("party")
+  expect report.contains("A nod, too, to Lady Ada, a violet magician from the little rental shop:")
+  expect report.contains("Jasper the actor is pleased 13 crowns +1 renown")
+  expect report.contains("Lady Ada is pleased 22 crowns +2 renown")
+  _ = game.say("party anyway")
+  expect game.season.guests.any(
+    guest => guest.wish is :imitate(memory) and memory.look.wearer == :ada
+  )
+}
+
+test "each week's last column names the fashion that the next week has" (seed: u8) {
+  var game = Game.new(seed)
+  for party in Party.all {
+    _ = game.say("party anyway")
+    has_decree = game.say("column").ends_with(flat(column.decree(game.season.fashion)))
+    expect has_decree == (party is :regatta | :garden | :grotto)
+  }
+}
+
+test "each page answers to its own command" {
+  var game = Game.new(3)
+  (line, start) = each(
+    ("tonight", "== Week 1, Tuesday"),
+    ("week", "== Booked for Friday"),
+    ("rack", "== The rack"),
+    ("calendar", "== The calendar"),
+    ("catalog", "== The catalog"),
+    ("disguises", "== Disguises"),
+    ("rules", "== How the season works"),
+    ("help", "== Commands"),
+    ("who ada", "== Lady Ada"),
+    ("mirror ada", "Lady Ada (pays 22"),
+    ("waltz", "That isn't a command."),
+  )
+  expect game.say(line).starts_with(start)
 }
 
 test "the column can be read again, and the last party ends the game" {
