@@ -1,4 +1,5 @@
 import ./helpers { flat, outfit }
+import ./memory { Source }
 import ./wishes { Wish }
 
 // The numbers are those on the rack.
@@ -49,4 +50,53 @@ test "the mirror says how near an outfit comes to a remembered one" {
   text = dressed(edit season, Guest { ..season.customers_at(:supper)[0], wish }, [9])
   expect text.contains("I read about Kit the groom's look")
     and text.contains("granted: 60% like it")
+}
+
+test "without gossip, the mirror tells only what a glance would, even of a twin" {
+  var unnoticed_twins = 0
+  for seed in 0..20 {
+    var season = Season.new(seed)
+    season.shop.earn(100)
+    guest = season.customers_at(:supper)[0]
+    other = season.guests_at(:supper)[2]
+    theirs = other.from_rival else panic("the supper has two customers")
+    for garment in theirs.garments() { season.shop.fit(guest.person, season.shop.buy(garment)) }
+
+    // The customer tries that same outfit with each piece from the rack in turn.
+    for number in 1..=18 {
+      var draft = copy season
+      text = dressed(edit draft, guest, [number])
+      ours = draft.shop.fitting(guest.person)
+      is_warned = text.contains("Careful: {other.person.title}")
+      expect is_warned == (recognize(ours) == recognize(theirs)) and not text.contains("% like")
+      if are_twins(ours, theirs) and not is_warned { unnoticed_twins += 1 }
+    }
+  }
+
+  expect unnoticed_twins > 0
+}
+
+test "the mirror allows for what the customer has seen" {
+  var season = Season.new(1)
+  _ = season.hold_party()
+  season.shop.earn(100)
+  witness = season.past[0].looks[0].wearer
+  seen = season.past[0].looks[1]
+  guest = Guest { person: witness, party: :regatta, wish: :novelty, from_rival: none }
+  for garment in seen.outfit.garments() { season.shop.fit(witness, season.shop.buy(garment)) }
+  text = dressed(edit season, guest, [])
+  expect recognize(seen.outfit) is :whole(_)
+  expect text.contains(
+    "WISH NOT MET: it's 100% like {seen.wearer.title}'s look from the Lamplighters' Supper"
+  )
+  expect text.contains("seen it before -2")
+}
+
+test "a request for a copy gives the pieces, and how the customer knows of them" {
+  (how, verb) = each((Source.saw, "saw"), (Source.read, "read about"))
+  model = Look { wearer: :kit, outfit: outfit(:gold, [:cape, :wand]) }
+  wish = Wish.imitate(Memory { look: model, party: :supper, source: how })
+  expect flat(request(Guest { person: :ada, party: :seance, wish, from_rival: none })).ends_with(
+    "I {verb} Kit the groom's look from the Lamplighters' Supper, and I must have it\": gold cape, gold wand."
+  )
 }

@@ -33,6 +33,57 @@ test "a guest's page lists what they saw" {
   expect flat(who(season, guest)).contains("Was at the Lamplighters' Supper: {guest.title} as")
 }
 
+test "a reader's page lists just the looks that were praised" {
+  var season = Season.new(1)
+  _ = season.hold_party()
+  evening = season.past[0]
+  absent = Person.all.filter(person => not evening.was_attended_by(person))
+  expect not evening.praised.is_empty()
+  for person in absent {
+    text = flat(who(season, person))
+    expect text.contains("Read about the Lamplighters' Supper:") == person.reads
+    for look in evening.looks {
+      expect text.contains("{look.wearer.title} as ")
+        == (person.reads and evening.praised.has(look))
+    }
+  }
+}
+
+test "the week lists the shop's own customers, and none of Grimsby's" {
+  season = Season.new(1)
+  for guest in season.guests_at(:regatta) {
+    expect flat(week(season)).contains("{guest.person.title} (pays") == guest.is_customer()
+  }
+}
+
+test "a copy from Grimsby's is listed with its model" {
+  var season = Season.new(1), copies = 0
+  while not season.is_over {
+    for guest in season.guests_at(season.tonight) {
+      outfit = guest.from_rival else continue
+      :imitate(memory) = guest.wish else continue
+      expect flat(rivals(season)).contains(
+        "{guest.person.title}, as {at_a_glance(outfit)}, copying {memory.look.wearer.title}"
+      )
+      copies += 1
+    }
+
+    _ = season.hold_party()
+  }
+
+  expect copies > 0
+}
+
+test "the takings give each receipt's own figures" {
+  receipts = [
+    Receipt { customer: :ada, verdict: :delighted, crowns: 33, renown: 4 },
+    Receipt { customer: :kit, verdict: :mortified, crowns: 0, renown: -3 },
+  ]
+  text = flat(takings(receipts))
+  expect text.contains("Lady Ada is delighted, and tips 33 crowns +4 renown")
+  expect text.contains("Kit the groom met a twin, and is mortified 0 crowns -3 renown")
+}
+
 test "the shop is kept only if the whole lease is in the till" {
   var season = Season.new(1)
   season.shop.earn(lease - 1 - season.shop.crowns)
