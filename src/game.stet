@@ -211,6 +211,8 @@ fn Game.rush(edit self, numbers: [Int]) -> Page {
 
   distinct = Set.of(numbers).keys()
   for done, number in distinct {
+    // Each piece so far has been paid for.
+    invariant @season.shop.crowns == old @season.shop.crowns - 2 * done
     invariant every at, piece in old @season.shop.pieces {
       obeys_rush(piece, @season.shop.pieces[at], distinct[..done].has(at + 1))
     }

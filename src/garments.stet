@@ -99,7 +99,11 @@ pub fn Outfit.put_on(edit self, garment: Garment) {
 
 pub fn Outfit.garments(self) -> List<Garment> { Slot.all.filter_map(slot => @at(slot)) }
 
-pub fn Outfit.is_empty(self) -> Bool { Slot.all.all(slot => @at(slot) is none) }
+pub fn Outfit.is_empty(self) -> Bool {
+  claim result == every slot: Slot { @at(slot) is none }
+
+  Slot.all.all(slot => @at(slot) is none)
+}
 
 pub fn Outfit.has(self, kind: Kind) -> Bool {
   claim result == any slot: Slot { @at(slot)?.kind == kind }
