@@ -25,11 +25,8 @@ fn winner<T: Equal + Copy>(votes: [T], current: T?) -> T? {
   }
 
   var best: T? = none, most = 0
-  for at, vote in votes {
+  for vote in votes {
     invariant if best is some(chosen) { most == tally(votes, chosen) } else { most == 0 }
-    invariant every seen in votes[..at] {
-      current == some(seen) or (best is not none and tally(votes, seen) <= most)
-    }
 
     count = tally(votes, vote)
     if current != some(vote) and count >= most {

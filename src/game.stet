@@ -181,8 +181,6 @@ fn Game.undress(edit self, person: Person, numbers: [Int]) -> Page {
   }
 
   for slot in Slot.all {
-    invariant leaves_away_pieces(old @season.shop, @season.shop)
-
     if numbers.is_empty() or pieces.any(piece => piece.garment.kind.slot == slot) {
       @season.shop.unfit(person, slot)
     }

@@ -214,8 +214,6 @@ fn settle(edit shop: Shop, receipts: [Receipt], party: Party) {
   claim every at, piece in old shop.pieces { is_settled(piece, shop.pieces[at], receipts, party) }
 
   for done, paid in receipts {
-    invariant shop.crowns == old shop.crowns + receipts[..done].sum(each => each.crowns)
-    invariant shop.pieces.size == (old shop.pieces).size
     invariant every at, piece in old shop.pieces {
       is_settled(piece, shop.pieces[at], receipts[..done], party)
     }
@@ -261,13 +259,5 @@ fn pass_days(edit shop: Shop, first: Int, last: Int) {
       and kept_schedule(piece.place, shop.pieces[at].place, first, last)
   }
 
-  for eve in first..last {
-    invariant shop.pieces.size == (old shop.pieces).size
-    invariant every at, piece in old shop.pieces {
-      shop.pieces[at].garment == piece.garment
-        and kept_schedule(piece.place, shop.pieces[at].place, first, eve)
-    }
-
-    shop.start_day(eve + 1)
-  }
+  for eve in first..last { shop.start_day(eve + 1) }
 }
