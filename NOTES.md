@@ -10,7 +10,8 @@ SPEC.md is a short brief, so these were decided without the owner.
 ## Rules that must always hold
 1. A piece isn't rented again until it has been returned and cleaned.
 2. A disguise is recognized from the pieces actually worn, whatever the customer asked for.
-3. Nobody copies an outfit that they neither saw nor read about.
+3. Nobody copies an outfit that they neither saw nor read about, and a reader only knows what the
+   column printed.
 4. My outfit resembles yours exactly as much as yours resembles mine.
 5. Twins in one room are both mortified, and nobody is mortified without a twin.
 6. The shop never spends money that it doesn't have, and a refused command costs nothing.
@@ -22,7 +23,8 @@ The game's `rules`, `disguises` and `catalog` pages give the figures. These are 
 - A guest remembers every outfit in the room, for the whole season. A reader who wasn't there learns
   only the looks that the column praised, and not those that it mocked.
 - Only the column's readers ask for what's in fashion, though anyone earns style by wearing it.
-- An evening's best look counts twice toward the next fashion, and a tie goes to the later look.
+- An evening's best look counts twice toward the next fashion, and a tie goes to the later evening,
+  and there to its best look.
 - When two looks are equally stylish, the column prefers the wearer with the higher fee.
 - A copy needn't be a whole disguise. A request for a color, a trim or a surprise has to be one.
 - A surprise is measured against all that the customer knows on the night, even from that same week.
