@@ -18,8 +18,8 @@ SPEC.md is a short brief, so these were decided without the owner.
 
 ## Other rules that a player would notice
 The game's `rules`, `disguises` and `catalog` pages give the figures. These are not on them.
-- A week's requests are made on its Monday, so they draw only on earlier weeks. A look is copied only
-  in the week after it was worn, and nobody asks to copy their own.
+- A week's requests are made on its Monday, so they draw only on earlier weeks. A look is copied
+  only in the week after it was worn, and nobody asks to copy their own.
 - A guest remembers every outfit in the room, for the whole season. A reader who wasn't there learns
   only the looks that the column praised, and not those that it mocked.
 - Only the column's readers ask for what's in fashion, though anyone earns style by wearing it.
@@ -29,7 +29,8 @@ The game's `rules`, `disguises` and `catalog` pages give the figures. These are 
 - A copy needn't be a whole disguise. A request for a color, a trim or a surprise has to be one.
 - A surprise is measured against all that the customer knows on the night, even from that same week.
 - Two signs each of several disguises make half of the one that `disguises` lists first.
-- Only tonight's customers can be fitted. Fitting a piece takes it from any other customer's fitting.
+- Only tonight's customers can be fitted. Fitting a piece takes it from any other customer's
+  fitting.
 - A piece can be altered only while it's in the shop, and altering it changes nobody's memory.
 - Without gossip, the mirror only warns of a guest from Grimsby's who gives the same impression, so
   a twin in a different disguise can go unnoticed.

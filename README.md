@@ -34,46 +34,48 @@ Nothing is saved, but the same seed and commands always replay the same season.
   tested.
 - **Recognition.** A customer's outfit is exactly the pieces fitted to them, and is remembered as it
   was worn. A disguise's signs are the pieces worn that belong to it, and one more if three pieces
-  have its color. An outfit is taken for a whole disguise exactly when it has three signs of that one
-  and fewer of any other, and only that grants a request for the disguise. It's half of one only if
-  no disguise has more than its two signs. Granting the other kinds of request is only tested.
-- **Copying.** People remember all that they saw, and readers who weren't there all that was praised,
-  and nobody remembers or asks to copy anything else. A copy is of someone else's look from the week
-  before, which was praised or worn by their idol. Grimsby's copy has the model's pieces, each in its
-  own color or the wearer's favorite. That people do copy, and how often, is only tested.
-- **The column** praises the two most stylish looks that have five style and no twin, or as many as
-  there are, and a tie goes to the higher fee. Those are the looks that readers remember, and each has
-  a notice on the party's page that gives its wearer and its outfit. Counting style, spelling out an
-  outfit, wrapping the lines and that no other look is given piece by piece are only tested.
-- **Fashion** changes only with the week, and follows from the week just ended alone. Nothing comes in
-  unless it was praised that week, and nothing lasts two. Only readers ask for a color or a trim, and
-  only for the one in fashion. Counting the votes, ties, and that readers do follow the fashion are
+  have its color. An outfit is taken for a whole disguise exactly when it has three signs of that
+  one and fewer of any other, and only that grants a request for the disguise. It's half of one only
+  if no disguise has more than its two signs. Granting the other kinds of request is only tested.
+- **Copying.** People remember all that they saw, and readers who weren't there all that was
+  praised, and nobody remembers or asks to copy anything else. A copy is of someone else's look from
+  the week before, which the column praised or their idol wore. Grimsby's copy has the model's
+  pieces, each in its own color or the wearer's favorite. That people do copy, and how often, is
   only tested.
+- **The column** praises the two most stylish looks that have five style and no twin, or as many as
+  there are, and a tie goes to the higher fee. Those are the looks that readers remember, and each
+  has a notice on the party's page that gives its wearer and its outfit. Counting style, spelling
+  out an outfit, wrapping the lines and that no other look is given piece by piece are only tested.
+- **Fashion** changes only with the week, and follows from the week just ended alone. Nothing comes
+  in unless it was praised that week, and nothing lasts two. Only readers ask for a color or a trim,
+  and only for the one in fashion. Counting the votes, ties, and that readers do follow the fashion
+  are only tested.
 - **Resemblance** is the same in both directions, and an exact copy is always a twin. The
   percentages in between, and the 70% that makes twins, are only tested.
 - **Twins.** A customer's receipt says "mortified" exactly when they had a twin in the room. That
   twin has a twin too, and the column praises neither. That it names both is only tested.
-- **Money and renown.** The till never goes below zero, and a refused command changes nothing. A party
-  adds just what its receipts say: each customer's share of their fee, their verdict's renown, and two
-  or one more for the column's best or second look. What each verdict is worth in renown, and what
-  buying, altering and gossip cost, are only tested.
+- **Money and renown.** The till never goes below zero, and a refused command changes nothing. A
+  party adds just what its receipts say: each customer's share of their fee, their verdict's renown,
+  and two or one more for the column's best or second look. What each verdict is worth in renown,
+  and what buying, altering and gossip cost, are only tested.
 
-The proofs begin with a command that has been parsed, and end with the page that answers it. They
+What's said of `dress`, `rush` and `party` is proved of the method that carries each out. Parsing a
+line, handing it to that method and printing the page that it returns are only tested. The proofs
 take the tables of people, parties and disguises as given, and say nothing of a call that panics.
 Indexes and arithmetic that aren't proved safe are checked at run time.
 
 ## What's only tested
 Each module has example tests, which are all that check the parsing of commands, the mirror, the
 other screens and the rest of Grimsby's outfits. Four files play whole seasons:
-- src/referee.tests scores them from the handbook's words, and compares style, praise, verdicts, pay,
-  renown, fashion and extra customers.
+- src/referee.tests scores them from the handbook's words, and compares style, praise, verdicts,
+  pay, renown, fashion and extra customers.
 - src/stockbook.tests follows random orders in a plain stock book, and compares every piece and the
   till after each.
-- src/audit.tests checks renting and wearing against its own records, and everyone's memories against
-  the rooms that they were in and the columns as they were printed.
+- src/audit.tests checks renting and wearing against its own records, and everyone's memories
+  against the rooms that they were in and the columns as they were printed.
 - In src/balance.tests, a careful robot meets the lease and a careless one doesn't.
 
 ## The code
-src/season.stet holds the state, over the rules in garments, disguises, shop, memory, wishes, judging
-and receipts. src/game.stet carries out commands, and src/column.stet, mirror, screens and handbook
-write the text. Only src/main.stet reads or prints.
+src/season.stet holds the state, over the rules in garments, disguises, shop, memory, wishes,
+judging and receipts. src/game.stet carries out commands, and src/column.stet, mirror, screens and
+handbook write the text. Only src/main.stet reads or prints.
