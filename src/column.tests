@@ -77,6 +77,16 @@ test "half a disguise, a copy and an absence are all noticed" {
   expect text.contains("Kit the groom pleaded a headache")
 }
 
+test "a half disguise that's stylish enough to be praised isn't also mocked" {
+  star = Look { wearer: :ada, outfit: outfit(:violet, [:ears, :whiskers, :cutlass], :lace) }
+  half = Look { wearer: :hugo, outfit: outfit(:gold, [:ears, :cape]) }
+  fashion = Fashion { color: :violet, trim: :lace }
+  text = flat(review(Room { party: :supper, fashion, looks: [star, half] }, [], []))
+  expect text.contains("The night belonged to Lady Ada, half a cat")
+  expect not text.contains("Lady Ada came as")
+  expect text.contains("Mayor Hugo came as half a bat.")
+}
+
 test "the week's last column names the new fashion" {
   expect flat(decree(Fashion { color: :gold, trim: :lace })).ends_with("fashion: gold, lace.")
   expect flat(decree(Fashion {})).contains("wear what you like")
