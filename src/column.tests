@@ -1,4 +1,4 @@
-import ./garments { Color, Garment }
+import ./garments { Color, Garment, Kind }
 import ./helpers { flat, outfit, paragraphs }
 import ./memory { Memory }
 import ./town { Person }
@@ -85,6 +85,40 @@ test "a half disguise that's stylish enough to be praised isn't also mocked" {
   expect text.contains("The night belonged to Lady Ada, half a cat")
   expect not text.contains("Lady Ada came as")
   expect text.contains("Mayor Hugo came as half a bat.")
+}
+
+// Everyone wears lace in their favorite color, so any jumble of pieces may be in fashion.
+test "the column has one opinion of each guest, and mocks a muddle if there's one left" (
+  wardrobes: [[Kind; 5]; 4],
+  color: Color,
+) {
+  looks = List.filled_by(wardrobes.size, at => {
+    wearer = Person.all[at]
+    Look { wearer, outfit: outfit(wearer.favorite, wardrobes[at], :lace) }
+  })
+
+  // Lady Ada meets her twin.
+  room = Room {
+    party: :supper,
+    fashion: Fashion { color, trim: :lace },
+    looks: looks + [Look { ..looks[0], wearer: :jasper }],
+  }
+
+  items = paragraphs(review(room, [], []))
+  var muddles = 0, mocked = 0
+  for look in room.looks {
+    name = look.wearer.title
+    is_praised = items.any(item => item.contains("to {name}, "))
+    is_scandal = items.any(item => item.starts_with("Horrors!") and item.contains(name))
+    is_muddle = not is_praised and not is_scandal and recognize(look.outfit) is not :whole(_)
+    is_mocked = items.any(item => item.contains("{name} came as"))
+    expect Int(is_praised) + Int(is_scandal) + Int(is_mocked) <= 1
+    if is_mocked { expect is_muddle }
+    muddles += Int(is_muddle)
+    mocked += Int(is_mocked)
+  }
+
+  expect mocked == min(muddles, 1)
 }
 
 test "the week's last column names the new fashion" {
