@@ -26,6 +26,8 @@ The game's `rules`, `disguises` and `catalog` pages give the figures. These are 
 - An evening's best look counts twice toward the next fashion, and a tie goes to the later evening,
   and there to its best look.
 - When two looks are equally stylish, the column prefers the wearer with the higher fee.
+- A look needn't be a whole disguise to be praised. The column mocks one look that's no whole
+  disguise, but never one that it praised or that met its twin.
 - A copy needn't be a whole disguise. A request for a color, a trim or a surprise has to be one.
 - A surprise is measured against all that the customer knows on the night, even from that same week.
 - Two signs each of several disguises make half of the one that `disguises` lists first.

@@ -113,7 +113,9 @@ fn scandals(room: Room) -> Page {
 fn asides(room: Room, guests: [Guest], past: [Evening]) -> Page {
   var items = List<Text>()
   unscathed = room.looks.filter(look => room.twin_of(look) is none)
-  if unscathed.first_where(look => recognize(look.outfit) is not :whole(_)) is some(look) {
+  praised = room.praised(past)
+  also_rans = unscathed.filter(look => not praised.has(look))
+  if also_rans.first_where(look => recognize(look.outfit) is not :whole(_)) is some(look) {
     items.push("{look.wearer.title} came as {at_a_glance(look.outfit)}. {quip(jibes, room.party)}")
   }
 
