@@ -118,6 +118,17 @@ test "the README's first night goes as it says" {
   )
 }
 
+test "a customer keeps the style that the mirror gave them when the others are dressed" {
+  var game = Game.new(343)
+  for line in ["dress hugo 7 12 17", "dress cora 4 11 15", "party"] { _ = game.say(line) }
+
+  // Kit wears Cora's cat, which half of the room will remember once everyone has come.
+  forecast = "Style 3: whole disguise +3, on theme +2, seen it before -2."
+  expect game.say("dress kit 4 11 15").contains(forecast)
+  for line in ["dress basil 1", "dress nell 2"] { _ = game.say(line) }
+  expect game.say("mirror kit").contains(forecast)
+}
+
 test "each week's last column names the fashion that the next week has" (seed: u8) {
   var game = Game.new(seed)
   for party in Party.all {
