@@ -1,3 +1,4 @@
+import random
 import ./helpers { flat, outfit }
 import ./memory { Source }
 import ./wishes { Wish }
@@ -99,4 +100,34 @@ test "a request for a copy gives the pieces, and how the customer knows of them"
   expect flat(request(Guest { person: :ada, party: :seance, wish, from_rival: none })).ends_with(
     "I {verb} Kit the groom's look from the Lamplighters' Supper, and I must have it\": gold cape, gold wand."
   )
+}
+
+fn figure_after(label: Str, text: Str) -> Int? {
+  rest = try text.cut_text(label).1
+  rest.cut(' ').0.trim_chars(ascii_set(":.")).to_int()
+}
+
+// The customers wear looks from earlier parties, so that part of each room remembers them.
+test "the style in the mirror is the style on the night" (seed: Int) {
+  var season = Season.new(seed), rng = random.new(seed)
+  season.shop.earn(10_000)
+  _ = season.hold_party()
+  while season.tonight.week() <= 2 {
+    var forecasts = Map<Look, Text>()
+    for guest in season.customers_at(season.tonight) {
+      seen = season.past.flat_map(evening => copy evening.looks)
+      look = Look { ..seen[rng.below(seen.size)], wearer: guest.person }
+      for garment in look.outfit.garments() {
+        season.shop.fit(guest.person, season.shop.buy(garment))
+      }
+
+      forecasts[look] = flat(reflection(season, guest))
+    }
+
+    for look, forecast in forecasts {
+      expect figure_after("Style ", forecast) == season.room().style_of(look, season.past)
+    }
+
+    _ = season.hold_party()
+  }
 }
