@@ -36,4 +36,6 @@ The game's `rules`, `disguises` and `catalog` pages give the figures. These are 
 - A piece can be altered only while it's in the shop, and altering it changes nobody's memory.
 - Without gossip, the mirror only warns of a guest from Grimsby's who gives the same impression, so
   a twin in a different disguise can go unnoticed.
+- The mirror gives a look's style as if everyone invited will come. If it would differ with the
+  undressed customers at home, the mirror gives that figure too.
 - Half a fee is rounded down. The game ends after the last party, at `quit` or at the end of input.

@@ -124,9 +124,11 @@ test "a customer keeps the style that the mirror gave them when the others are d
 
   // Kit wears Cora's cat, which half of the room will remember once everyone has come.
   forecast = "Style 3: whole disguise +3, on theme +2, seen it before -2."
-  expect game.say("dress kit 4 11 15").contains(forecast)
+  proviso = "If those who aren't dressed stay home, it will be 5."
+  expect game.say("dress kit 4 11 15").contains("{forecast} {proviso}")
   for line in ["dress basil 1", "dress nell 2"] { _ = game.say(line) }
-  expect game.say("mirror kit").contains(forecast)
+  last_look = game.say("mirror kit")
+  expect last_look.contains(forecast) and not last_look.contains("stay home")
 }
 
 test "each week's last column names the fashion that the next week has" (seed: u8) {

@@ -34,6 +34,11 @@ fn is_stale(look: Look, company: [Person], past: [Evening]) -> Bool {
 }
 
 pub fn Room.remarks(self, look: Look, past: [Evening]) -> List<Remark> {
+  @remarks_from(@looks.map(guest => guest.wearer), look, past)
+}
+
+// What would be said of the look if just these people came.
+pub fn Room.remarks_from(self, company: [Person], look: Look, past: [Evening]) -> List<Remark> {
   outfit = look.outfit
   disguise = recognize(outfit).disguise()
   color = outfit.main_color()
@@ -47,7 +52,7 @@ pub fn Room.remarks(self, look: Look, past: [Evening]) -> List<Remark> {
     :fashionable_disguise => disguise is not none and disguise == @fashion.disguise
     :fashionable_color => color is not none and color == @fashion.color
     :fashionable_trim => @fashion.trim is some(trim) and outfit.shows(trim)
-    :stale => is_stale(look, @looks.map(guest => guest.wearer), past)
+    :stale => is_stale(look, company, past)
   })
 }
 

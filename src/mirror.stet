@@ -57,14 +57,22 @@ pub fn reflection(season: Season, guest: Guest) -> Page {
   look = Look { wearer: guest.person, outfit }
   page.say("Wearing: {outfit}.", indent: 2)
   page.say("Looks like {at_a_glance(outfit)}. {wish_status(season, guest, outfit)}", indent: 2)
-  remarks = season.room().remarks(look, season.past)
-  reasons = remarks.map(remark => "{remark.label} {signed(remark.points)}").join(", ")
-  page.say(
-    "Style {style(remarks)}{if remarks.is_empty() { "" } else { ": " }}{reasons}.",
-    indent: 2,
-  )
+  page.say(style_forecast(season, look), indent: 2)
   for warning in warnings(season, look) { page.say(warning, indent: 2) }
   page
+}
+
+// Whether a look is stale depends on who comes, so this counts customers who are yet to be dressed.
+fn style_forecast(season: Season, look: Look) -> Text {
+  room = season.room()
+  invited = season.guests_at(season.tonight).map(guest => guest.person)
+  remarks = room.remarks_from(invited, look, season.past)
+  reasons = remarks.map(remark => "{remark.label} {signed(remark.points)}").join(", ")
+  forecast = "Style {style(remarks)}{if remarks.is_empty() { "" } else { ": " }}{reasons}."
+
+  as_things_stand = room.style_of(look, season.past)
+  if as_things_stand == style(remarks) { return forecast }
+  "{forecast} If those who aren't dressed stay home, it will be {as_things_stand}."
 }
 
 fn wish_status(season: Season, guest: Guest, outfit: Outfit) -> Text {

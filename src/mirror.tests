@@ -121,7 +121,11 @@ test "the style in the mirror is the style on the night" (seed: Int) {
         season.shop.fit(guest.person, season.shop.buy(garment))
       }
 
-      forecasts[look] = flat(reflection(season, guest))
+      // The player might say `party anyway` at this point.
+      text = flat(reflection(season, guest))
+      if_held_now = figure_after("stay home, it will be ", text) else figure_after("Style ", text)
+      expect if_held_now == season.room().style_of(look, season.past)
+      forecasts[look] = text
     }
 
     for look, forecast in forecasts {
