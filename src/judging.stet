@@ -7,6 +7,12 @@ import ./town { Party, Person }
 
 pub data Room { party: Party, fashion: Fashion, looks: List<Look> }
 
+pub spec fn has_one_look_each(looks: [Look]) -> Bool {
+  every i, a in looks {
+    every j, b in looks { i == j or a.wearer != b.wearer }
+  }
+}
+
 pub fn Room.look_of(self, person: Person) -> Look? {
   @looks.first_where(look => look.wearer == person)
 }
@@ -97,6 +103,9 @@ pub fn Room.praised(self, past: [Evening]) -> List<Look> {
   claim every look in result { @style_of(look, past) >= 5 }
   claim result.size <= 2
   claim if result.size == 2 { not @outranks(result[1], result[0], past) }
+
+  // One guest's look doesn't take both places.
+  claim if has_one_look_each(@looks) { has_one_look_each(result) }
 
   // A worthy look is only passed over for two that are at least as good.
   claim every look in @looks {

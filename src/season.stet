@@ -3,7 +3,7 @@ import random { Rng }
 import ./fashion { Fashion }
 import ./garments { Color, Garment, Kind }
 import ./guests { Guest, invite, nobody_comes_twice }
-import ./judging { Room, has_twin }
+import ./judging { Room, has_one_look_each, has_twin }
 import ./memory { Evening, Look }
 import ./receipts { Receipt, receipt, verdict }
 import ./shop { Piece, Place, Shop, kept_schedule }
@@ -59,6 +59,10 @@ pub type Season {
   // The column only describes looks that were there, and has room for two.
   claim every evening in @past {
     evening.praised.size <= 2 and every look in evening.praised { evening.looks.has(look) }
+  }
+  // Its two places go to different people.
+  claim every evening in @past {
+    if evening.praised is [best, second] { best.wearer != second.wearer }
   }
 
 pub fn Season.new(seed: Int) -> Season {
@@ -125,6 +129,9 @@ pub fn Season.room(self) -> Room {
         and look.outfit == (guest.from_rival else @shop.fitting(guest.person))
     }
   }
+
+  // Nobody is there twice.
+  claim has_one_look_each(result.looks)
 
   // Nobody who has something to wear is left out.
   claim every guest in @guests {
