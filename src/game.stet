@@ -230,12 +230,21 @@ fn Game.report_work(self, verb: Str, at: Size) -> Page {
   page
 }
 
+spec fn after_party(season: Season) -> Season {
+  var next = season
+  _ = next.hold_party()
+  next
+}
+
 fn Game.hold_party(edit self, is_forced: Bool) -> Page {
   // Nobody is made to stay home unless the player says so, and nothing else holds up a party.
   claim succeeds
     == (is_forced or every guest in (old @season).customers_at(old @season.tonight) {
       not (old @season.shop).fitting(guest.person).is_empty()
     })
+
+  // The season holds one party, and nothing else touches the till or the pieces.
+  claim if succeeds { identical(@season, after_party(old @season)) }
 
   // Each look that readers will remember is in the column that the player is shown.
   claim if succeeds {

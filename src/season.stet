@@ -190,6 +190,9 @@ pub fn Season.hold_party(edit self) -> List<Receipt> {
       (old @fashion).after(@past.filter(evening => evening.party.week() == @tonight.week() - 1))
     }
 
+  // The season ends with its last party, so that none is held or paid for twice.
+  claim @is_over == ((old @tonight).next() is none)
+
   // Every piece worn goes out, and all of them keep to their days until the next party.
   claim @tonight == ((old @tonight).next() else old @tonight)
   claim @shop.pieces.size == (old @shop.pieces).size
