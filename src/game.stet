@@ -41,9 +41,11 @@ spec fn keeps_pieces_away(before: Season, after: Season) -> Bool {
   }
 }
 
-spec fn leaves_away_pieces(before: Shop, after: Shop) -> Bool {
-  after.pieces.size == before.pieces.size
-    and every at, piece in before.pieces { piece.place.is_in_shop() or after.pieces[at] == piece }
+spec fn nothing_comes_or_goes(before: Shop, after: Shop) -> Bool {
+  after.pieces.size >= before.pieces.size and every at, piece in before.pieces {
+    now = after.pieces[at]
+    if piece.place.is_in_shop() { now.place.is_in_shop() } else { now == piece }
+  }
 }
 
 data Declined { reason: Text }
@@ -74,6 +76,9 @@ pub fn Game.respond(edit self, line: Str) -> Page? {
 // A command works on a draft, so one that's refused halfway changes nothing.
 fn Game.obey(edit self, command: Command) -> Page {
   claim if fails { identical(self, old self) }
+
+  // Only a party sends a piece out, and only a party or a rush touches one that's away.
+  claim command is :party(_) | :rush(_) or nothing_comes_or_goes(old @season.shop, @season.shop)
 
   var draft = copy self
   page = draft.carry_out(command)
@@ -139,6 +144,7 @@ fn Game.position(self, number: Int) -> Size {
 }
 
 fn Game.dress(edit self, person: Person, numbers: [Int]) -> Page {
+  claim nothing_comes_or_goes(old @season.shop, @season.shop)
   claim if succeeds {
     every number in numbers {
       @season.shop.pieces.get(number - 1)?.place == :fitted(person)
@@ -148,7 +154,7 @@ fn Game.dress(edit self, person: Person, numbers: [Int]) -> Page {
   guest = @customer(person)
   var page = Page.new(), chosen = Map<Slot, Int>()
   for done, number in numbers {
-    invariant leaves_away_pieces(old @season.shop, @season.shop)
+    invariant nothing_comes_or_goes(old @season.shop, @season.shop)
     invariant every fitted in numbers[..done] {
       @season.shop.pieces.get(fitted - 1) is some(piece)
         and piece.place == :fitted(person)
@@ -174,6 +180,8 @@ fn Game.dress(edit self, person: Person, numbers: [Int]) -> Page {
 }
 
 fn Game.undress(edit self, person: Person, numbers: [Int]) -> Page {
+  claim nothing_comes_or_goes(old @season.shop, @season.shop)
+
   guest = @customer(person)
   pieces = numbers.map(number => @season.shop.pieces[@position(number)])
   if pieces.any(piece => piece.place != :fitted(person)) {
@@ -181,6 +189,8 @@ fn Game.undress(edit self, person: Person, numbers: [Int]) -> Page {
   }
 
   for slot in Slot.all {
+    invariant nothing_comes_or_goes(old @season.shop, @season.shop)
+
     if numbers.is_empty() or pieces.any(piece => piece.garment.kind.slot == slot) {
       @season.shop.unfit(person, slot)
     }
