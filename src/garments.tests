@@ -33,3 +33,27 @@ test "twins begin at 70%" {
   other.put_on(Garment { kind: :wand, color: :black, trim: :lace })
   expect resemblance(model, other) == 68 and not are_twins(model, other)
 }
+
+// A reader's memory of a look is only fair if the words are enough to make it again.
+fn read_back(phrase: Str) -> Garment? {
+  words = phrase.words().list()
+  trim: Trim = match words {
+    [_, _] => :plain
+    ["feathered", _, _] => :feathers
+    ["sequined", _, _] => :sequins
+    ["lacy", _, _] => :lace
+    ["tattered", _, _] => :tatters
+    else => return none
+  }
+
+  kind = try Kind.from_name(words[words.size - 1])
+  Garment { kind, color: try Color.from_name(words[words.size - 2]), trim }
+}
+
+test "an outfit can be made again from its description" (garments: List<Garment>) {
+  // Some are worn over a full outfit, so that all five slots are often filled.
+  kinds: List<Kind> = [:tophat, :fangs, :cape, :gown, :wand]
+  var worn = outfit(:black, kinds[..each(1, 5)])
+  for garment in garments { worn.put_on(garment) }
+  expect Outfit.of("{worn}".split(',').filter_map(phrase => read_back(phrase))) == worn
+}
