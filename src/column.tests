@@ -75,6 +75,7 @@ test "half a disguise, a copy and an absence are all noticed" {
   expect text.contains("Mayor Hugo came as half a bat.")
   expect text.contains("Lady Ada owed a good deal to Mayor Hugo, who noticed.")
   expect text.contains("Kit the groom pleaded a headache")
+  expect printed([ghost(:ada, :blue)], guests).contains("owed a good deal to Mayor Hugo. ")
 }
 
 test "a half disguise that's stylish enough to be praised isn't also mocked" {

@@ -1,6 +1,8 @@
 import random
+import ./garments { Garment, Trim }
 import ./helpers { flat, outfit }
 import ./memory { Source }
+import ./town { Person }
 import ./wishes { Wish }
 
 // The numbers are those on the rack.
@@ -42,6 +44,35 @@ test "a twin from Grimsby's is only a rumor until the player buys gossip" (seed:
 test "a request for a disguise lists its signs" {
   guest = Guest { person: :ada, party: :supper, wish: :disguise(:cat), from_rival: none }
   expect flat(request(guest)).ends_with("Three of: ears, whiskers, tail, leotard, mostly gold.")
+}
+
+test "a request for a color or a trim names the one that will grant it" {
+  guest = Guest { person: :cora, party: :seance, wish: :color(:blue), from_rival: none }
+  expect plea(guest) == "\"The column says blue. Any disguise, so long as it's blue.\""
+  expect plea(Guest { ..guest, wish: :trim(:sequins) })
+    == "\"Everyone is in sequins now. Any disguise, with two pieces sequined.\""
+}
+
+test "a request warns of just the customers who return things late" {
+  person = each(Person.all)
+  guest = Guest { person, party: :seance, wish: :novelty, from_rival: none }
+  expect flat(request(guest)).contains("returns things late") == person.tardy
+}
+
+test "the mirror's alarm begins where twins do" {
+  (trim, warning) = each((Trim.plain, "TWINS! 70% like"), (Trim.lace, "Close, but safe: 68% like"))
+  var season = Season.new(1)
+  season.shop.earn(100)
+  customers = season.customers_at(:supper)
+  var near_copy = outfit(:black, [:hood, :veil, :wings, :gown])
+  near_copy.put_on(Garment { kind: :wand, color: :black, trim })
+  for at, worn in [near_copy, outfit(:black, [:tophat, :fangs, :cape, :gown, :wand])] {
+    for garment in worn.garments() {
+      season.shop.fit(customers[at].person, season.shop.buy(garment))
+    }
+  }
+
+  expect flat(reflection(season, customers[0])).contains("{warning} {customers[1].person.title}.")
 }
 
 test "the mirror says how near an outfit comes to a remembered one" {

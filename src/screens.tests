@@ -10,6 +10,18 @@ test "the rack says where each piece is" {
   expect flat(rack(season)).contains("tophat in the laundry until Sunday")
 }
 
+test "each night's page gives the theme and the fashion that it will be judged by" {
+  var season = Season.new(1)
+  while not season.is_over {
+    [first, second, third] = season.tonight.theme else panic("each theme has three disguises")
+    expect flat(tonight(season))
+      .contains("Theme: {first.name}, {second.name} or {third.name}. In fashion: {season.fashion}.")
+    _ = season.hold_party()
+  }
+
+  expect season.fashion.color is not none
+}
+
 test "gossip shows the pieces from Grimsby's" {
   var season = Season.new(1)
   outfit = season.guests_at(:supper)[2].from_rival else panic("the supper has two customers")
