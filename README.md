@@ -27,8 +27,9 @@ Nothing is saved, but the same seed and commands always replay the same season.
 ## What's proved
 - **Renting.** A party sends out every piece worn and no other, due back the next day, or in three
   from a tardy customer. It comes back on that day, and spends two more in the laundry. No command
-  gets it back sooner, or out of the laundry early without a payment, and it can't be fitted until
-  it's clean. A rush that's accepted cleans just the pieces that it names, at two crowns each.
+  gets it back sooner, and it can't be fitted until it's clean. No command but `party` and `rush`
+  sends a piece out or touches one that's away. A rush that's accepted cleans just the pieces that
+  it names, at two crowns each.
 - **Fitting.** Only tonight's customers are fitted, and a `dress` that's accepted fits every piece
   that it names. That `dress`, `rush` and the other orders are accepted when they should be is only
   tested.
@@ -43,9 +44,10 @@ Nothing is saved, but the same seed and commands always replay the same season.
   pieces, each in its own color or the wearer's favorite. That people do copy, and how often, is
   only tested.
 - **The column** praises the two most stylish looks that have five style and no twin, or as many as
-  there are, and a tie goes to the higher fee. Those are the looks that readers remember, and each
-  has a notice on the party's page that gives its wearer and its outfit. Counting style, spelling
-  out an outfit, wrapping the lines and that no other look is given piece by piece are only tested.
+  there are. A tie goes to the higher fee, and nobody takes both places. Those are the looks that
+  readers remember, and each has a notice on the party's page that gives its wearer and its outfit.
+  Counting style, spelling out an outfit, wrapping the lines, whom it mocks and that no other look
+  is given piece by piece are only tested.
 - **Fashion** changes only with the week, and follows from the week just ended alone. Nothing comes
   in unless it was praised that week, and nothing lasts two. Only readers ask for a color or a trim,
   and only for the one in fashion. Counting the votes, ties, and that readers do follow the fashion
@@ -56,8 +58,9 @@ Nothing is saved, but the same seed and commands always replay the same season.
   twin has a twin too, and the column praises neither. That it names both is only tested.
 - **Money and renown.** The till never goes below zero, and a refused command changes nothing. A
   party adds just what its receipts say: each customer's share of their fee, their verdict's renown,
-  and two or one more for the column's best or second look. What each verdict is worth in renown,
-  and what buying, altering and gossip cost, are only tested.
+  and two or one more for the column's best or second look. The season ends with its last party, and
+  no sooner. What each verdict is worth in renown, and what buying, altering and gossip cost, are
+  only tested.
 
 What's said of `dress`, `rush` and `party` is proved of the method that carries each out. Parsing a
 line, handing it to that method and printing the page that it returns are only tested. The proofs
@@ -73,7 +76,8 @@ other screens and the rest of Grimsby's outfits. Four files play whole seasons:
   till after each.
 - src/audit.tests checks renting and wearing against its own records, and everyone's memories
   against the rooms that they were in and the columns as they were printed.
-- In src/balance.tests, a careful robot meets the lease and a careless one doesn't.
+- In src/balance.tests, a careful robot meets the lease in four set seasons, and a careless one
+  doesn't. Nothing checks that every season can be won.
 
 ## The code
 src/season.stet holds the state, over the rules in garments, disguises, shop, memory, wishes,

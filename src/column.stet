@@ -92,7 +92,7 @@ pub fn notice(place: Int, look: Look, party: Party, guests: [Guest]) -> Text {
   "The night belonged to {portrait} {quip(raptures, party)}"
 }
 
-// Each mortified guest is named, along with those of their twins who haven't had their turn.
+// Each mortified guest who hasn't been named yet gets an item, which names all of their twins.
 fn scandals(room: Room) -> Page {
   var page = Page.new(), named = List<Look>(), told = 0
   for look in room.looks {
