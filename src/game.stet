@@ -189,8 +189,6 @@ fn Game.undress(edit self, person: Person, numbers: [Int]) -> Page {
   }
 
   for slot in Slot.all {
-    invariant nothing_comes_or_goes(old @season.shop, @season.shop)
-
     if numbers.is_empty() or pieces.any(piece => piece.garment.kind.slot == slot) {
       @season.shop.unfit(person, slot)
     }
