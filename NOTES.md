@@ -1,17 +1,7 @@
 # Notes
 
 ## Open questions
-SPEC.md is a short brief, so these were decided without the owner.
-- **Should a season be saved?** The brief doesn't ask for it, so the game touches no files. The same
-  seed and the same commands play the same season again.
-- **Does the player do the washing?** No. A returned piece goes to the laundry by itself, and the
-  player only chooses whether to pay to have it cleaned sooner.
-- **Should the mirror warn of every twin for free?** It doesn't, so that gossip is worth buying.
-  Without gossip it only warns of a guest from Grimsby's who gives the same impression, so a twin in
-  a different disguise goes unnoticed. In season 897, `dress edith 6 10 12` makes a magician who
-  will be mortified by a vampire. The alternative is to say "Careful" of every twin as well.
-- **Should the column praise a look that's no whole disguise?** It does, if color, trim and fashion
-  bring it to five style. The alternative is to praise only whole disguises.
+None.
 
 ## Rules that must always hold
 1. A piece isn't rented again until it has been returned and cleaned.
@@ -21,6 +11,11 @@ SPEC.md is a short brief, so these were decided without the owner.
 4. My outfit resembles yours exactly as much as yours resembles mine.
 5. Twins in one room are both mortified, and nobody is mortified without a twin.
 6. The shop never spends money that it doesn't have, and a refused command costs nothing.
+7. A reserved piece is always back from its last wearer by its day, and is never promised to two
+   customers at one party.
+8. The forecast is true. If the player changes nothing, a "ready" piece is fitted free on its day,
+   and one that "needs a rush" is fitted for two crowns if the till can pay.
+9. No reservation gets a piece worn before it's returned and cleaned, or overdraws the till.
 
 ## Other rules that a player would notice
 The game's `rules`, `disguises` and `catalog` pages give the figures. These are not on them.
@@ -37,9 +32,21 @@ The game's `rules`, `disguises` and `catalog` pages give the figures. These are 
 - A copy needn't be a whole disguise. A request for a color, a trim or a surprise has to be one.
 - A surprise is measured against all that the customer knows on the night, even from that same week.
 - Two signs each of several disguises make half of the one that `disguises` lists first.
+- The column may praise a look that's no whole disguise, if it has five style.
 - Only tonight's customers can be fitted. Fitting a piece takes it from any other customer's
-  fitting.
+  fitting, and leaves its reservations alone.
+- A piece can be reserved wherever it is, for a customer of each later party this week. It replaces
+  what they had reserved in its slot, and is taken from any other customer of that party.
+- A reservation follows its piece through an alteration. It ends on its day, fitted or not, so
+  `undress` doesn't bring it back. One that lapses leaves the piece's later reservations standing.
+- `release` with no numbers is accepted even if nothing is reserved, as `undress` is.
+- `week` totals the rushes of each party that has a reservation. After a party, the book is only
+  mentioned if a piece was rushed or is missing.
 - A piece can be altered only while it's in the shop, and altering it changes nobody's memory.
 - The mirror gives a look's style as if everyone invited will come. If it would differ with the
   undressed customers at home, the mirror gives that figure too.
+- Without gossip, the mirror only warns of a guest from Grimsby's who gives the same impression, so
+  a twin in a different disguise goes unnoticed.
+- For a later party, the mirror goes by what people remember so far. Grimsby's customers count as
+  part of the room, but it says nothing of their outfits, even after gossip.
 - Half a fee is rounded down. The game ends after the last party, at `quit` or at the end of input.
