@@ -2,7 +2,7 @@
 // through the laundry and back to the rack.
 import ./alterations { Alteration }
 import ./garments { Garment, Outfit, Slot }
-import ./town { Person }
+import ./town { Party, Person }
 
 pub const laundry_days = 2
 pub const rush_price = 2
@@ -15,7 +15,15 @@ pub type Place =
 
 pub fn Place.is_in_shop(self) -> Bool { self is :rack | :fitted(_) }
 
-pub data Piece { garment: Garment, place: Place = :rack }
+pub data Piece {
+  garment: Garment,
+  place: Place = :rack,
+  reserved: Map<Party, Person> = Map(),  // whom it's promised to at each later party
+}
+
+pub fn Piece.is_reserved(self, person: Person, party: Party) -> Bool {
+  @reserved.get(party) == person
+}
 
 pub type Refusal = too_dear(price: Int) | away(at: Size) | not_in_laundry(at: Size)
 
@@ -119,6 +127,34 @@ pub fn Shop.fitting(self, person: Person) -> Outfit {
   var outfit = Outfit.of([])
   for piece in @pieces {
     if piece.place == :fitted(person) { outfit.put_on(piece.garment) }
+  }
+
+  outfit
+}
+
+// Takes the piece from any other customer of that party, and releases the one that was reserved
+// for the same slot.
+pub fn Shop.reserve(edit self, person: Person, party: Party, at: Size) {
+  require at < @pieces.size
+
+  slot = @pieces[at].garment.kind.slot
+  displaced = @pieces.find_where(
+    piece => piece.is_reserved(person, party) and piece.garment.kind.slot == slot
+  )
+  if displaced is some(other) { @release(party, other) }
+  @pieces[at].reserved[party] = person
+}
+
+pub fn Shop.release(edit self, party: Party, at: Size) {
+  require at < @pieces.size
+
+  _ = @pieces[at].reserved.swap_remove(party)
+}
+
+pub fn Shop.reserved_outfit(self, person: Person, party: Party) -> Outfit {
+  var outfit = Outfit.of([])
+  for piece in @pieces {
+    if piece.is_reserved(person, party) { outfit.put_on(piece.garment) }
   }
 
   outfit

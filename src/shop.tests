@@ -59,3 +59,28 @@ test "a piece can be altered during a fitting, but not once it's out" {
   shop.rent(:ada, due: 1)
   expect shop.alter(0, :trim(:lace)) fails Refusal.away(0)
 }
+
+test "a piece is reserved for one customer at each party, and a slot holds one piece" {
+  var shop = small_shop(0)
+  shop.reserve(:ada, :garden, 0)
+  for at in 0..3 { shop.reserve(:ada, :opera, at) }
+  expect shop.reserved_outfit(:ada, :opera) == outfit(:black, [:wings, :fangs])
+  shop.reserve(:kit, :opera, 2)
+  expect shop.reserved_outfit(:ada, :opera) == outfit(:black, [:wings])
+  shop.release(:opera, 1)
+  expect shop.reserved_outfit(:ada, :opera).is_empty()
+  expect shop.reserved_outfit(:kit, :opera) == outfit(:black, [:fangs])
+  expect shop.reserved_outfit(:ada, :garden) == outfit(:black, [:cape])
+}
+
+test "a reservation follows its piece, and doesn't move it" {
+  var shop = small_shop(3)
+  shop.reserve(:kit, :opera, 0)
+  shop.alter(0, :recut(:tail))
+  shop.fit(:ada, 0)
+  shop.rent(:ada, due: 11)
+  shop.reserve(:nell, :garden, 0)
+  expect shop.pieces[0].place == :out(:ada, 11)
+  expect shop.reserved_outfit(:kit, :opera) == outfit(:black, [:tail])
+  expect shop.reserved_outfit(:nell, :garden) == outfit(:black, [:tail])
+}
