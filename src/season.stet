@@ -6,7 +6,8 @@ import ./guests { Guest, invite, nobody_comes_twice }
 import ./judging { Room, has_one_look_each, has_twin }
 import ./memory { Evening, Look }
 import ./receipts { Receipt, receipt, verdict }
-import ./shop { Piece, Place, Shop, kept_schedule }
+import ./reservations { check_promises }
+import ./shop { Piece, Place, Shop, days_kept, kept_schedule }
 import ./town { Party, Person }
 import ./wishes { is_informed }
 
@@ -115,6 +116,20 @@ pub spec fn Season.during_party(self, place: Place) -> Place {
 pub fn Season.buy_gossip(edit self) {
   if not @has_gossip { @shop.pay(gossip_price) }
   @has_gossip = true
+}
+
+// Fits a piece for tonight, unless it would then be back too late for a reservation.
+pub fn Season.fit(edit self, person: Person, at: Size) {
+  check_promises(at, Piece { ..@shop.pieces[at], place: :fitted(person) }, @tonight)
+  @shop.fit(person, at)
+}
+
+// Reserves a piece, unless it would be back too late for this reservation or another.
+pub fn Season.reserve(edit self, person: Person, party: Party, at: Size) {
+  var promised = copy @shop.pieces[at]
+  promised.reserved[party] = person
+  check_promises(at, promised, @tonight)
+  @shop.reserve(person, party, at)
 }
 
 // Tonight's room, as the fittings stand. A customer with nothing to wear stays home.
@@ -239,10 +254,6 @@ spec fn is_settled(was: Piece, now: Piece, receipts: [Receipt], party: Party) ->
   }
 
   now == was
-}
-
-fn days_kept(customer: Person) -> Int {
-  if customer.tardy { 3 } else { 1 }
 }
 
 fn Season.move_on(edit self) {

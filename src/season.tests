@@ -119,3 +119,14 @@ test "gossip is paid for once for each party" {
   _ = season.hold_party()
   expect not season.has_gossip
 }
+
+test "of two promises that can't both be kept, the second is refused" {
+  var season = Season.new(1)
+  while season.tonight != :opera { _ = season.hold_party() }
+  season.fit(:ada, 0)
+  season.reserve(:kit, :garden, 8)
+  before = season.shop
+  expect season.reserve(:kit, :garden, 0) fails reservations.Clash { at: 0, .. }
+  expect season.fit(:ada, 8) fails reservations.Clash { at: 8, .. }
+  expect season.shop == before
+}

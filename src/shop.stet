@@ -7,6 +7,10 @@ import ./town { Party, Person }
 pub const laundry_days = 2
 pub const rush_price = 2
 
+pub fn days_kept(customer: Person) -> Int {
+  if customer.tardy { 3 } else { 1 }
+}
+
 pub type Place =
   | rack
   | fitted(Person)  // Set aside for a customer, but still in the shop.

@@ -1,0 +1,41 @@
+// The seance is on Tuesday, day 8, the opera on Friday, day 11, and the garden party on Saturday,
+// day 12. Ada returns things late, and Kit promptly.
+import ./garments { Garment }
+
+fn cape(place: Place, promises: [(Party, Person)] = []) -> Piece {
+  Piece { garment: Garment { kind: :cape, color: :black }, place, reserved: Map.of_pairs(promises) }
+}
+
+test "the forecast counts the days from wherever the piece is" {
+  (place, friday, saturday): (Place, Forecast, Forecast) = each(
+    (:rack, :ready, :ready),
+    (:fitted(:kit), :ready, :ready),
+    (:fitted(:ada), :needs_rush, :needs_rush),
+    (:laundry(11), :ready, :ready),
+    (:laundry(12), :needs_rush, :ready),
+    (:out(:ada, 12), :still_out(:ada, 12), :needs_rush),
+  )
+  expect forecast(cape(place), :seance, :opera) == friday
+  expect forecast(cape(place), :seance, :garden) == saturday
+}
+
+test "only an earlier reservation changes a forecast" {
+  piece = cape(:rack, [(:garden, :ada), (:opera, :kit)])
+  expect forecast(piece, :seance, :opera) == :ready
+  expect forecast(piece, :seance, :garden) == :needs_rush
+  check_promises(0, piece, :seance)
+}
+
+test "Saturday's piece can't go to a late returner on Friday" {
+  (piece, tonight) = each(
+    (cape(:rack, [(:garden, :kit), (:opera, :ada)]), Party.seance),
+    (cape(:fitted(:ada), [(:garden, :kit)]), Party.opera),
+  )
+  expect check_promises(4, piece, tonight) fails Clash {
+    at: 4,
+    wearer: :ada,
+    due: 14,
+    customer: :kit,
+    party: :garden,
+  }
+}
