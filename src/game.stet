@@ -7,6 +7,7 @@ import ./guests { Guest }
 import ./handbook
 import ./mirror
 import ./page { Page, crowns, in_prose }
+import ./reservations { hand_over_all }
 import ./screens
 import ./season { Season }
 import ./shop { Piece, Refusal, Shop }
@@ -241,6 +242,7 @@ fn Game.report_work(self, verb: Str, at: Size) -> Page {
 spec fn after_party(season: Season) -> Season {
   var next = season
   _ = next.hold_party()
+  _ = hand_over_all(edit next.shop, next.tonight)
   next
 }
 
@@ -251,7 +253,8 @@ fn Game.hold_party(edit self, is_forced: Bool) -> Page {
       not (old @season.shop).fitting(guest.person).is_empty()
     })
 
-  // The season holds one party, and nothing else touches the till or the pieces.
+  // The season holds one party and fits the next one's reservations. Nothing else touches the till
+  // or the pieces.
   claim if succeeds { identical(@season, after_party(old @season)) }
 
   // Each look that readers will remember is in the column that the player is shown.
@@ -273,10 +276,12 @@ fn Game.hold_party(edit self, is_forced: Bool) -> Page {
 
   var page = column.review(@season.room(), @season.guests_at(party), @season.past)
   receipts = @season.hold_party()
+  handovers = hand_over_all(edit @season.shop, @season.tonight)
   if party.ends_week() and not @season.is_over { page.append(column.decree(@season.fashion)) }
   @latest_column = page
 
   page.append(screens.takings(receipts))
+  page.append(screens.rushes_and_lapses(handovers))
   page.append(if @season.is_over { screens.ending(@season) } else { screens.tonight(@season) })
   page
 }

@@ -168,3 +168,17 @@ test "the column can be read again, and the last party ends the game" {
   expect not game.is_finished()
   expect game.say("party anyway").contains("The season is over") and game.is_finished()
 }
+
+// Ada pays 11 crowns on Tuesday, and what she wears is still in the laundry on Friday.
+test "reservations become fittings once the takings are in" {
+  var game = Game.new(3)
+  game.season.shop.pay(40)
+  for at in [0, 17] { game.season.reserve(:hugo, :regatta, at) }
+  _ = game.say("dress ada 1 9")
+  expect game.say("party anyway")
+    .contains("= Piece 1 was rushed for Mayor Hugo. Rushes cost 2 crowns. == Week 1, Friday")
+  shop = game.season.shop
+  expect "{shop.fitting(:hugo)}" == "black tophat, blue cutlass" and shop.crowns == 11 - 2
+  expect shop.pieces[8].place is :laundry(_)
+  expect not game.say("column").contains("rushed")
+}

@@ -1,5 +1,5 @@
-// Whether a reserved piece will be back and clean by its day.
-import ./shop { Piece, Place, days_kept, laundry_days }
+// Whether a reserved piece will be back and clean by its day, and what becomes of it then.
+import ./shop { Piece, Place, Shop, days_kept, laundry_days }
 import ./town { Party, Person }
 
 pub type Forecast = ready | needs_rush | still_out(wearer: Person, due: Int)
@@ -37,4 +37,30 @@ pub fn check_promises(at: Size, piece: Piece, tonight: Party) {
       fail Clash { at, wearer, due, customer, party }
     }
   }
+}
+
+pub type Outcome = fitted | rushed | lapsed
+
+pub data Handover { at: Size, customer: Person, outcome: Outcome }
+
+// Turns the party's reservations into fittings. The lowest numbers have first call on the till.
+pub fn hand_over_all(edit shop: Shop, party: Party) -> List<Handover> {
+  var handovers = List<Handover>()
+  for at in 0..shop.pieces.size {
+    customer = shop.pieces[at].reserved.get(party) else continue
+    handovers.push(Handover { at, customer, outcome: hand_over(edit shop, customer, party, at) })
+  }
+
+  handovers
+}
+
+fn hand_over(edit shop: Shop, customer: Person, party: Party, at: Size) -> Outcome {
+  shop.release(party, at)
+  needs_rush = shop.pieces[at].place is :laundry(_)
+  if needs_rush {
+    shop.rush(at) catch _ { return :lapsed }
+  }
+
+  shop.fit(customer, at) catch _ { panic("a reserved piece is back by its day") }
+  if needs_rush { :rushed } else { :fitted }
 }

@@ -1,6 +1,6 @@
 // The seance is on Tuesday, day 8, the opera on Friday, day 11, and the garden party on Saturday,
 // day 12. Ada returns things late, and Kit promptly.
-import ./garments { Garment }
+import ./garments { Garment, Kind }
 
 fn cape(place: Place, promises: [(Party, Person)] = []) -> Piece {
   Piece { garment: Garment { kind: :cape, color: :black }, place, reserved: Map.of_pairs(promises) }
@@ -37,5 +37,29 @@ test "Saturday's piece can't go to a late returner on Friday" {
     due: 14,
     customer: :kit,
     party: :garden,
+  }
+}
+
+test "the lowest numbers are rushed while the till can pay, whoever they're for" {
+  (till, outcomes, left): (Size, List<Outcome>, Int) = each(
+    (1, [:lapsed, :lapsed, :lapsed, :fitted], 1),
+    (4, [:rushed, :rushed, :lapsed, :fitted], 0),
+    (9, [:rushed, :rushed, :rushed, :fitted], 3),
+  )
+  kinds: List<Kind> = [:hood, :veil, :cape, :wand]
+  customers: List<Person> = [:kit, :hugo, :kit, :hugo]
+  var shop = Shop.new(kinds.map(kind => Garment { kind, color: :black }), till)
+  for at in 0..3 { shop.fit(:ada, at) }
+  shop.rent(:ada, due: 11)
+  shop.start_day(11)
+  for at, customer in reverse customers { shop.reserve(customer, :opera, at) }
+  for at in 0..4 { shop.reserve(:nell, :garden, at) }
+
+  expect hand_over_all(edit shop, :opera).map(handover => handover.outcome) == outcomes
+  expect shop.crowns == left
+  for at, piece in shop.pieces {
+    expect piece.place
+      == if outcomes[at] == :lapsed { :laundry(13) } else { :fitted(customers[at]) }
+    expect piece.reserved.keys() == [:garden]
   }
 }

@@ -7,8 +7,9 @@ import ./memory { memories }
 import ./mirror
 import ./page { Page, crowns, signed }
 import ./receipts { Receipt, Verdict }
+import ./reservations { Handover }
 import ./season { Season, lease }
-import ./shop { Place }
+import ./shop { Place, rush_price }
 import ./town { Party, Person, weekday }
 
 pub fn tonight(season: Season) -> Page {
@@ -116,6 +117,27 @@ pub fn takings(receipts: [Receipt]) -> Page {
     ]
   }))
 
+  page
+}
+
+// Is empty if every reserved piece was on the rack.
+pub fn rushes_and_lapses(handovers: [Handover]) -> Page {
+  var page = Page.new()
+  if handovers.all(handover => handover.outcome == :fitted) { return page }
+
+  page.heading("The reservation book")
+  for handover in handovers {
+    number = handover.at + 1
+    name = handover.customer.title
+    match handover.outcome {
+      :fitted => {}
+      :rushed => page.say("Piece {number} was rushed for {name}.")
+      :lapsed => page.say("{name} is missing piece {number}, which you can't afford to rush.")
+    }
+  }
+
+  cost = rush_price * handovers.count(handover => handover.outcome == :rushed)
+  if cost > 0 { page.say("Rushes cost {crowns(cost)}.") }
   page
 }
 
