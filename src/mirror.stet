@@ -6,7 +6,9 @@ import ./handbook { telltale_pieces }
 import ./judging { style }
 import ./memory { Look, Memory }
 import ./page { Page, signed }
+import ./reservations
 import ./season { Season }
+import ./town { Party, weekday }
 import ./wishes { closest_memory, copy_threshold }
 
 // Such as "Lady Ada's look from the Opera Ball".
@@ -51,21 +53,32 @@ pub fn request(guest: Guest) -> Page {
 
 pub fn reflection(season: Season, guest: Guest) -> Page {
   var page = request(guest)
-  outfit = season.shop.fitting(guest.person)
+  outfit = season.outfit_of(guest)
   if outfit.is_empty() { return page }
 
   look = Look { wearer: guest.person, outfit }
-  page.say("Wearing: {outfit}.", indent: 2)
+  is_tonight = guest.party == season.tonight
+  label = if is_tonight { "Wearing" } else { "Reserved for {weekday(guest.party.day)}" }
+  page.say("{label}: {outfit}.", indent: 2)
   page.say("Looks like {at_a_glance(outfit)}. {wish_status(season, guest, outfit)}", indent: 2)
-  page.say(style_forecast(season, look), indent: 2)
-  for warning in warnings(season, look) { page.say(warning, indent: 2) }
+  page.say(style_forecast(season, guest.party, look), indent: 2)
+  for warning in warnings(season, guest.party, look) { page.say(warning, indent: 2) }
+  if is_tonight { return page }
+
+  page.say("This goes by what people remember so far. Earlier parties may change it.", indent: 2)
+  for at, piece in season.shop.pieces {
+    if not piece.is_reserved(guest.person, guest.party) { continue }
+    outlook = reservations.forecast(piece, season.tonight, guest.party)
+    page.say("Piece {at + 1}, {piece.garment}: {outlook}.", indent: 2)
+  }
+
   page
 }
 
 // Whether a look is stale depends on who comes, so this counts customers who are yet to be dressed.
-fn style_forecast(season: Season, look: Look) -> Text {
-  room = season.room()
-  invited = season.guests_at(season.tonight).map(guest => guest.person)
+fn style_forecast(season: Season, party: Party, look: Look) -> Text {
+  room = season.room_at(party)
+  invited = season.guests_at(party).map(guest => guest.person)
   remarks = room.remarks_from(invited, look, season.past)
   reasons = remarks.map(remark => "{remark.label} {signed(remark.points)}").join(", ")
   forecast = "Style {style(remarks)}{if remarks.is_empty() { "" } else { ": " }}{reasons}."
@@ -92,11 +105,13 @@ fn wish_status(season: Season, guest: Guest, outfit: Outfit) -> Text {
   "{status}."
 }
 
-// Without gossip, the player only knows what Grimsby's customers look like at a glance.
-fn warnings(season: Season, look: Look) -> List<Text> {
-  season.guests_at(season.tonight).filter_map(other => {
+// Without gossip, the player only knows what Grimsby's customers look like at a glance, and before
+// the day not even that.
+fn warnings(season: Season, party: Party, look: Look) -> List<Text> {
+  known = if party == season.tonight { season.guests_at(party) } else { season.customers_at(party) }
+  known.filter_map(other => {
     if other.person == look.wearer { return none }
-    theirs = other.from_rival else season.shop.fitting(other.person)
+    theirs = season.outfit_of(other)
     if other.is_customer() or season.has_gossip {
       percent = resemblance(look.outfit, theirs)
       if percent < copy_threshold { return none }

@@ -166,3 +166,40 @@ test "the style in the mirror is the style on the night" (seed: Int) {
     _ = season.hold_party()
   }
 }
+
+test "the mirror says nothing of Grimsby's before the day, even after gossip" (seed: u8) {
+  var season = Season.new(seed)
+  season.shop.earn(100)
+  guest = season.customers_at(:regatta)[0]
+  other = season.guests_at(each(Party.supper, Party.regatta))[3]
+  theirs = other.from_rival else panic("neither party has four customers")
+  for garment in theirs.garments() {
+    season.reserve(guest.person, :regatta, season.shop.buy(garment))
+  }
+
+  text = flat(reflection(season, guest))
+  expect not text.contains("Careful") and not text.contains("% like")
+  season.buy_gossip()
+  expect flat(reflection(season, guest)) == text
+}
+
+test "a reserved look is stale if half of its own party's guests remember it so far" (seed: u8) {
+  var season = Season.new(seed)
+  season.shop.earn(10_000)
+  for _ in 0..2 { _ = season.hold_party() }
+  guest = season.customers_at(:garden)[0]
+  for seen in season.past[1].looks {
+    var draft = copy season
+    for garment in seen.outfit.garments() {
+      draft.reserve(guest.person, :garden, draft.shop.buy(garment))
+    }
+
+    reminded = season.guests_at(:garden).filter(other => {
+      memory.reminder(other.person, season.past, seen.outfit) is not none
+    })
+
+    text = flat(reflection(draft, guest))
+    expect text.contains("seen it before") == (reminded.has(guest) or reminded.size >= 4)
+    expect text.contains("Earlier parties may change it.")
+  }
+}

@@ -4,6 +4,16 @@ import ./town { Party, Person }
 
 pub type Forecast = ready | needs_rush | still_out(wearer: Person, due: Int)
 
+pub Forecast is Shown {
+  fn text(self) -> Text {
+    match self {
+      :ready => "ready"
+      :needs_rush => "needs a rush"
+      :still_out(_, _) => "still out"
+    }
+  }
+}
+
 // Supposes that tonight's fitting and the piece's earlier reservations are worn as they stand.
 pub fn forecast(piece: Piece, tonight: Party, party: Party) -> Forecast {
   match after_last_wearing(piece, tonight, party) {

@@ -7,9 +7,9 @@ import ./memory { memories }
 import ./mirror
 import ./page { Page, crowns, signed }
 import ./receipts { Receipt, Verdict }
-import ./reservations { Handover }
+import ./reservations { Handover, forecast }
 import ./season { Season, lease }
-import ./shop { Place, rush_price }
+import ./shop { Piece, Place, rush_price }
 import ./town { Party, Person, weekday }
 
 pub fn tonight(season: Season) -> Page {
@@ -41,7 +41,12 @@ pub fn week(season: Season) -> Page {
     if party.week() != season.tonight.week() or party.day <= season.tonight.day { continue }
     page.heading("Booked for {weekday(party.day)}: {party.title}")
     page.say("Theme: {handbook.theme(party)}.")
-    for guest in season.customers_at(party) { page.append(mirror.request(guest)) }
+    for guest in season.customers_at(party) { page.append(mirror.reflection(season, guest)) }
+
+    reserved = season.shop.pieces.filter(piece => piece.reserved.has(party))
+    if reserved.is_empty() { continue }
+    rushes = reserved.count(piece => forecast(piece, season.tonight, party) == :needs_rush)
+    page.append(Page.of("Rushes for {weekday(party.day)}: {crowns(rushes * rush_price)}."))
   }
 
   if page.lines.is_empty() { page.say("Tonight's is the last party of the week.") }
@@ -57,14 +62,28 @@ pub fn whereabouts(place: Place) -> Text {
   }
 }
 
+fn rack_notes(piece: Piece) -> List<Text> {
+  var notes = List<Text>()
+  if piece.place != :rack { notes.push(whereabouts(piece.place)) }
+  for party in Party.all {
+    customer = piece.reserved.get(party) else continue
+    notes.push("reserved for {customer.title}, {weekday(party.day)}")
+  }
+
+  notes
+}
+
 pub fn rack(season: Season) -> Page {
   var rows = List<List<Text>>()
   for slot in Slot.all {
     var label = slot.name
     for at, piece in season.shop.pieces {
       if piece.garment.kind.slot != slot { continue }
-      note = if piece.place == :rack { "" } else { whereabouts(piece.place) }
-      rows.push(["{label}", "{at + 1}".pad_start(2), "{piece.garment}", note])
+
+      // Two notes wouldn't fit on one line.
+      notes = rack_notes(piece)
+      rows.push(["{label}", "{at + 1}".pad_start(2), "{piece.garment}", notes.first() else ""])
+      for line in 1..notes.size { rows.push(["", "", "", notes[line]]) }
       label = ""
     }
   }

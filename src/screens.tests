@@ -103,3 +103,33 @@ test "the shop is kept only if the whole lease is in the till" {
   season.shop.earn(1)
   expect flat(ending(season)).contains("The shop is yours")
 }
+
+test "the rack gives each reservation a line, and the longest fits a terminal" {
+  var season = Season.new(3)
+  season.shop.alter(11, :dye(:crimson))
+  season.shop.alter(11, :trim(:feathers))
+  season.shop.fit(:hugo, 11)
+  season.shop.reserve(:jasper, :garden, 11)
+  season.shop.reserve(:basil, :garden, 12)
+  season.shop.reserve(:nell, :opera, 11)
+  expect flat(rack(season)).contains(
+    "tailcoat fitted to Mayor Hugo reserved for Nell the florist, Friday"
+      + " reserved for Jasper the actor, Saturday"
+      + " 13 crimson gown reserved for Colonel Basil, Saturday 14"
+  )
+  expect rack(season).lines.all(line => line.size < 80)
+}
+
+test "the week totals each party's own rushes" {
+  var season = Season.new(3)
+  for _ in 0..2 { _ = season.hold_party() }
+  expect not flat(week(season)).contains("Rushes")
+  for at in [4, 12] { season.reserve(:nell, :opera, at) }
+  for at in [4, 15] { season.reserve(:jasper, :garden, at) }
+  season.reserve(:basil, :garden, 12)
+  text = flat(week(season))
+  expect text.contains("Piece 5, gold tiara: ready. Piece 13, crimson gown: ready. Jasper")
+  expect text.contains("Rushes for Friday: 0 crowns. == Booked for Saturday")
+  expect text.contains("Piece 5, gold tiara: needs a rush. Piece 16, violet wand: ready. Colonel")
+  expect text.ends_with("Piece 13, crimson gown: needs a rush. Rushes for Saturday: 4 crowns.")
+}

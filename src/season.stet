@@ -1,7 +1,7 @@
 // The whole game's state, and how it moves from one party to the next.
 import random { Rng }
 import ./fashion { Fashion }
-import ./garments { Color, Garment, Kind }
+import ./garments { Color, Garment, Kind, Outfit }
 import ./guests { Guest, invite, nobody_comes_twice }
 import ./judging { Room, has_one_look_each, has_twin }
 import ./memory { Evening, Look }
@@ -156,15 +156,19 @@ pub fn Season.room(self) -> Room {
     }
   }
 
-  looks = @guests_at(@tonight).map(guest => {
-    Look { wearer: guest.person, outfit: guest.from_rival else @shop.fitting(guest.person) }
-  })
+  @room_at(@tonight)
+}
 
-  Room {
-    party: @tonight,
-    fashion: @fashion,
-    looks: looks.filter(look => not look.outfit.is_empty()),
-  }
+pub fn Season.room_at(self, party: Party) -> Room {
+  looks = @guests_at(party).map(guest => Look { wearer: guest.person, outfit: @outfit_of(guest) })
+  Room { party, fashion: @fashion, looks: looks.filter(look => not look.outfit.is_empty()) }
+}
+
+// What the guest will wear, as the fittings and reservations stand.
+pub fn Season.outfit_of(self, guest: Guest) -> Outfit {
+  if guest.from_rival is some(outfit) { return outfit }
+  if guest.party == @tonight { return @shop.fitting(guest.person) }
+  @shop.reserved_outfit(guest.person, guest.party)
 }
 
 // Holds tonight's party, and moves on to the day of the next.
