@@ -1,7 +1,7 @@
 // Reads a line that the player typed.
 import ./alterations { Alteration }
 import ./garments { Color, Garment, Kind, Trim }
-import ./town { Person }
+import ./town { Person, Weekday }
 
 pub type View = tonight | week | calendar | rack | catalog | disguises | column | rules | help
 
@@ -13,6 +13,9 @@ pub type Command =
   | dress(Person, numbers: List<Int>)
   | undress(Person, numbers: List<Int>)  // With no numbers, it takes off everything.
   | buy(Garment, customer: Person?)
+  | reserve(Person, Weekday, numbers: List<Int>)
+  | release(Person, Weekday, numbers: List<Int>)  // With no numbers, it cancels everything.
+  | mirror_ahead(Person, Weekday)
   | alter(number: Int, Alteration)
   | rush(numbers: List<Int>)
   | gossip
@@ -21,28 +24,30 @@ pub type Command =
 
 pub data Misread { advice: Text }
 
-pub table Usage | pattern: Str                | purpose: Str {
-  tonight       | "tonight"                   | "the next party's customers and other guests"
-  week          | "week"                      | "this week's other bookings"
-  calendar      | "calendar"                  | "the season's parties"
-  rack          | "rack"                      | "your pieces, with their numbers"
-  catalog       | "catalog"                   | "what you can buy and alter"
-  disguises     | "disguises"                 | "how the town recognizes each disguise"
-  who           | "who NAME"                  | "someone's tastes, and what they remember"
-  dress         | "dress NAME NUMBER..."      | "fit pieces to one of tonight's customers"
-  undress       | "undress NAME [NUMBER...]"  | "put some or all of them back"
-  mirror        | "mirror NAME"               | "how a customer's outfit will go down"
-  buy           | "buy COLOR KIND [for NAME]" | "buy a piece, and perhaps fit it"
-  dye           | "dye NUMBER COLOR"          | "change a piece's color"
-  trim          | "trim NUMBER TRIM"          | "change its trim"
-  recut         | "recut NUMBER KIND"         | "turn it into a related piece"
-  rush          | "rush NUMBER..."            | "have pieces in the laundry cleaned at once"
-  gossip        | "gossip"                    | "pay to learn what Grimsby's customers will wear"
-  party         | "party [anyway]"            | "send everyone off, and read the morning paper"
-  column        | "column"                    | "the latest society column"
-  rules         | "rules"                     | "how outfits are judged and paid for"
-  help          | "help"                      | "this list"
-  quit          | "quit"                      | "close the shop"
+pub table Usage | pattern: Str                   | purpose: Str {
+  tonight       | "tonight"                      | "the next party's customers and other guests"
+  week          | "week"                         | "this week's other bookings"
+  calendar      | "calendar"                     | "the season's parties"
+  rack          | "rack"                         | "your pieces, with their numbers"
+  catalog       | "catalog"                      | "what you can buy and alter"
+  disguises     | "disguises"                    | "how the town recognizes each disguise"
+  who           | "who NAME"                     | "someone's tastes, and what they remember"
+  dress         | "dress NAME NUMBER..."         | "fit pieces to one of tonight's customers"
+  undress       | "undress NAME [NUMBER...]"     | "put some or all of them back"
+  reserve       | "reserve NAME DAY NUMBER..."   | "promise pieces for a later party this week"
+  release       | "release NAME DAY [NUMBER...]" | "cancel some or all of those promises"
+  mirror        | "mirror NAME [DAY]"            | "how a customer's outfit will go down"
+  buy           | "buy COLOR KIND [for NAME]"    | "buy a piece, and perhaps fit it"
+  dye           | "dye NUMBER COLOR"             | "change a piece's color"
+  trim          | "trim NUMBER TRIM"             | "change its trim"
+  recut         | "recut NUMBER KIND"            | "turn it into a related piece"
+  rush          | "rush NUMBER..."               | "have pieces in the laundry cleaned at once"
+  gossip        | "gossip"                       | "pay to see tonight's outfits from Grimsby's"
+  party         | "party [anyway]"               | "send everyone off, and read the morning paper"
+  column        | "column"                       | "the latest society column"
+  rules         | "rules"                        | "how outfits are judged and paid for"
+  help          | "help"                         | "this list"
+  quit          | "quit"                         | "close the shop"
 }
 
 // Returns none for a blank line.
@@ -59,6 +64,9 @@ pub fn parse(line: Str) -> Command? {
     (:mirror, [name]) => :mirror(person(name))
     (:dress, [name, _, ..]) => :dress(person(name), numbers(rest[1..]))
     (:undress, [name, ..]) => :undress(person(name), numbers(rest[1..]))
+    (:reserve, [name, day, _, ..]) => :reserve(person(name), weekday(day), numbers(rest[2..]))
+    (:release, [name, day, ..]) => :release(person(name), weekday(day), numbers(rest[2..]))
+    (:mirror, [name, day]) => :mirror_ahead(person(name), weekday(day))
     (:buy, [hue, cut]) => :buy(garment(hue, cut), none)
     (:buy, [hue, cut, "for", name]) => :buy(garment(hue, cut), person(name))
     (:dye, [piece, hue]) => :alter(number(piece), :dye(color(hue)))
@@ -83,6 +91,10 @@ fn garment(hue: Str, cut: Str) -> Garment { Garment { color: color(hue), kind: k
 
 fn person(word: Str) -> Person {
   Person.from_name(word) else fail choices("townsfolk", Person.all.map(known => known.name))
+}
+
+fn weekday(word: Str) -> Weekday {
+  Weekday.from_name(word) else fail choices("days", Weekday.all.map(known => known.name))
 }
 
 fn color(word: Str) -> Color {

@@ -14,6 +14,9 @@ test "each form of command is read" {
   expect parse("undress kit") == :undress(:kit, [])
   expect parse("buy gold cape") == :buy(Garment { kind: :cape, color: :gold }, none)
   expect parse("buy gold cape for kit") == :buy(Garment { kind: :cape, color: :gold }, :kit)
+  expect parse("reserve kit Friday 2 3") == :reserve(:kit, :friday, [2, 3])
+  expect parse("release kit saturday") == :release(:kit, :saturday, [])
+  expect parse("mirror kit friday") == :mirror_ahead(:kit, :friday)
   expect parse("dye 4 blue") == :alter(4, :dye(:blue))
   expect parse("trim 4 lace") == :alter(4, :trim(:lace))
   expect parse("recut 4 wings") == :alter(4, :recut(:wings))
@@ -24,6 +27,8 @@ test "each form of command is read" {
 test "a mistake gets advice" {
   expect advice("waltz") == "That isn't a command. Try `help`."
   expect advice("dress ada") == "Say it like this: dress NAME NUMBER..."
+  expect advice("reserve ada friday") == "Say it like this: reserve NAME DAY NUMBER..."
+  expect advice("reserve ada fri 2").starts_with("The days are monday, tuesday,")
   expect advice("rack 3") == "Say it like this: rack"
   expect advice("dress ada cape") == "Give each piece by its number, which `rack` shows."
   expect advice("trim 1 fur") == "The trims are plain, feathers, sequins, lace, tatters."

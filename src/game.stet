@@ -2,16 +2,17 @@
 import ./alterations { Objection }
 import ./column
 import ./commands { Command, Misread, View, parse }
+import ./disguises { at_a_glance }
 import ./garments { Slot }
 import ./guests { Guest }
 import ./handbook
 import ./mirror
 import ./page { Page, crowns, in_prose }
-import ./reservations { hand_over_all }
+import ./reservations { Clash, hand_over_all }
 import ./screens
 import ./season { Season }
 import ./shop { Piece, Refusal, Shop }
-import ./town { Person }
+import ./town { Person, Weekday, weekday }
 
 pub type Game { pub readonly season: Season, latest_column: Page? = none, has_quit: Bool = false }
   // Only tonight's customers are fitted, so no piece is left in a fitting after the party.
@@ -68,6 +69,7 @@ pub fn Game.respond(edit self, line: Str) -> Page? {
     return Page.of(match e {
       Declined(declined) => declined.reason
       Refusal(refusal) => @explain(refusal)
+      Clash(clash) => explain_clash(clash)
       Objection(:no_change) => "It's like that already."
       Objection(:unrelated(from, to)) => "There's no way to recut {from.name} into {to.name}."
     })
@@ -94,6 +96,9 @@ fn Game.carry_out(edit self, command: Command) -> Page {
     :mirror(person) => mirror.reflection(@season, @customer(person))
     :dress(person, numbers) => @dress(person, numbers)
     :undress(person, numbers) => @undress(person, numbers)
+    :reserve(person, day, numbers) => @reserve(@later_customer(person, day), numbers)
+    :release(person, day, numbers) => @release(@later_customer(person, day), numbers)
+    :mirror_ahead(person, day) => mirror.reflection(@season, @later_customer(person, day))
     :buy(garment, customer) => {
       at = @season.shop.buy(garment)
       if customer is some(person) { @season.shop.fit(@customer(person).person, at) }
@@ -136,12 +141,27 @@ fn Game.customer(self, person: Person) -> Guest {
     else fail Declined { reason: "{person.title} isn't one of tonight's customers." }
 }
 
+fn Game.later_customer(self, person: Person, day: Weekday) -> Guest {
+  party = @season.tonight.later_on(day)
+    else fail Declined { reason: "{day.title} isn't the day of a later party this week." }
+  @season.customers_at(party).first_where(guest => guest.person == person)
+    else fail Declined { reason: "{person.title} isn't one of {day.title}'s customers." }
+}
+
 fn Game.position(self, number: Int) -> Size {
   if not 1 <= number <= @season.shop.pieces.size {
     fail Declined { reason: "There's no piece {number}." }
   }
 
   number - 1
+}
+
+// One command can't name two pieces for the same slot.
+fn choose(edit chosen: Map<Slot, Int>, slot: Slot, number: Int) {
+  earlier = chosen.get_or_insert(slot, number)
+  if earlier != number {
+    fail Declined { reason: "Pieces {earlier} and {number} are both for the {slot.name}." }
+  }
 }
 
 fn Game.dress(edit self, person: Person, numbers: [Int]) -> Page {
@@ -163,17 +183,12 @@ fn Game.dress(edit self, person: Person, numbers: [Int]) -> Page {
     }
 
     at = @position(number)
-    slot = @season.shop.pieces[at].garment.kind.slot
-    earlier = chosen.get_or_insert(slot, number)
-    if earlier != number {
-      fail Declined { reason: "Pieces {earlier} and {number} are both for the {slot.name}." }
-    }
-
+    choose(edit chosen, @season.shop.pieces[at].garment.kind.slot, number)
     if @season.shop.pieces[at].place is :fitted(other) and other != person {
       page.say("You take piece {number} back from {other.title}.")
     }
 
-    @season.shop.fit(person, at)
+    @season.fit(person, at)
   }
 
   page.append(mirror.reflection(@season, guest))
@@ -193,6 +208,45 @@ fn Game.undress(edit self, person: Person, numbers: [Int]) -> Page {
     if numbers.is_empty() or pieces.any(piece => piece.garment.kind.slot == slot) {
       @season.shop.unfit(person, slot)
     }
+  }
+
+  mirror.reflection(@season, guest)
+}
+
+fn Game.reserve(edit self, guest: Guest, numbers: [Int]) -> Page {
+  var chosen = Map<Slot, Int>(), taken = List<(Int, Person)>()
+  for number in numbers {
+    at = @position(number)
+    choose(edit chosen, @season.shop.pieces[at].garment.kind.slot, number)
+    if @season.shop.pieces[at].reserved.get(guest.party) is some(other) and other != guest.person {
+      taken.push((number, other))
+    }
+
+    @season.reserve(guest.person, guest.party, at)
+  }
+
+  var page = Page.new()
+  for (number, other) in taken {
+    outfit = @season.shop.reserved_outfit(other, guest.party)
+    left = if outfit.is_empty() { "with nothing" } else { at_a_glance(outfit) }
+    page.say("You take piece {number} back from {other.title}, who is left {left}.")
+  }
+
+  page.append(mirror.reflection(@season, guest))
+  page
+}
+
+fn Game.release(edit self, guest: Guest, numbers: [Int]) -> Page {
+  named = Set.of(numbers.map(number => @position(number)))
+  for at in named {
+    if not @season.shop.pieces[at].is_reserved(guest.person, guest.party) {
+      fail Declined { reason: "Piece {at + 1} isn't reserved for {guest.name_and_day()}." }
+    }
+  }
+
+  for at in 0..@season.shop.pieces.size {
+    is_theirs = @season.shop.pieces[at].is_reserved(guest.person, guest.party)
+    if is_theirs and (named.is_empty() or named.has(at)) { @season.shop.release(guest.party, at) }
   }
 
   mirror.reflection(@season, guest)
@@ -292,6 +346,13 @@ fn Game.explain(self, refusal: Refusal) -> Text {
     :away(at) => "{@locate(at)} It has to be back and clean first."
     :not_in_laundry(at) => "{@locate(at)} Only a piece in the laundry can be rushed."
   }
+}
+
+fn explain_clash(clash: Clash) -> Text {
+  """
+    Piece {clash.at + 1} would be out with {clash.wearer.title} until {weekday(clash.due)}, too late
+    for {clash.customer.title} on {weekday(clash.party.day)}. They can't both have it.
+    """
 }
 
 fn Game.locate(self, at: Size) -> Text {

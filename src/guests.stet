@@ -4,7 +4,7 @@ import random { Rng }
 import ./fashion { Fashion }
 import ./garments { Color, Garment, Outfit, Slot, Trim, fancy_trims }
 import ./memory { Evening }
-import ./town { Party, Person }
+import ./town { Party, Person, weekday }
 import ./wishes { Wish, choose_disguise, is_informed, make_wish }
 
 pub data Guest {
@@ -15,6 +15,8 @@ pub data Guest {
 }
 
 pub fn Guest.is_customer(self) -> Bool { @from_rival is none }
+
+pub fn Guest.name_and_day(self) -> Text { "{@person.title} on {weekday(@party.day)}" }
 
 // Whether the outfit has just the model's pieces, each in its own color or the wearer's favorite.
 spec fn is_recolored(outfit: Outfit, model: Outfit, wearer: Person) -> Bool {

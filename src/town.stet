@@ -42,11 +42,24 @@ pub fn Party.next(self) -> Party? { Party.all.get(Int(self) + 1) }
 
 pub fn Party.ends_week(self) -> Bool { @next()?.week() != @week() }
 
-const weekdays: List<Text> = [
-  "Monday", "Tuesday", "Wednesday", "Thursday", "Friday", "Saturday", "Sunday",
-]
+pub table Weekday | title: Str {
+  monday          | "Monday"
+  tuesday         | "Tuesday"
+  wednesday       | "Wednesday"
+  thursday        | "Thursday"
+  friday          | "Friday"
+  saturday        | "Saturday"
+  sunday          | "Sunday"
+}
 
-pub fn weekday(day: Int) -> Str { weekdays[day.floor_mod(7)] }
+pub fn weekday(day: Int) -> Str { Weekday.all[day.floor_mod(7)].title }
+
+// The party on that day of the same week, if there's one and it comes after this one.
+pub fn Party.later_on(self, day: Weekday) -> Party? {
+  Party.all.first_where(party => {
+    party.week() == @week() and party.day > @day and party.day % 7 == Int(day)
+  })
+}
 
 test "the calendar runs forward, and has room for an extra customer at each party" {
   party = each(Party.all)
