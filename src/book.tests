@@ -65,6 +65,7 @@ test "a refused reservation says why, and changes nothing" {
     ("reserve hugo friday 1 2", "Pieces 1 and 2 are both for the head."),
     ("reserve hugo friday 2 99", "There's no piece 99."),
     ("release hugo friday 2", "Piece 2 isn't reserved for Mayor Hugo on Friday."),
+    ("buy blue eyepatch for nell friday", "Nell the florist isn't one of Friday's customers."),
     ("release hugo friday 0", "There's no piece 0."),
     ("mirror jasper tuesday", "Tuesday isn't the day of a later party this week."),
   )
@@ -83,6 +84,23 @@ test "a release only cancels that customer's own pieces" {
 
 const tiara_clash = "Piece 5 would be out with Madame Isolde until Monday,"
   + " too late for Colonel Basil on Saturday. They can't both have it."
+
+test "a late returner's Friday and someone's Saturday clash, whichever came first" {
+  var game = in_week_two()
+  expect game.say("reserve isolde friday 5 8 11 15").contains("WISH NOT MET: 46% like it")
+  bought = game.say("buy blue trident for isolde friday")
+  expect bought.starts_with("Bought piece 19: blue trident. You have 34 crowns.")
+  expect bought.contains("Wish granted: 66% like it")
+  expect bought.ends_with("Piece 19, blue trident: ready.")
+
+  expect game.say(each("reserve basil saturday 5 13 16", "reserve basil saturday 16 13 5"))
+    == tiara_clash
+  expect not game.say("rack").contains("Basil")
+  _ = game.say("release isolde friday 5")
+  expect game.say("reserve basil saturday 5 13 16")
+    .contains("Reserved for Saturday: gold tiara, crimson gown, violet wand.")
+  expect game.say("reserve isolde friday 5") == tiara_clash
+}
 
 test "Saturday's piece can be worn on Friday, but not by a late returner" {
   var game = in_week_two()
@@ -124,4 +142,43 @@ test "a reservation lapses if the till can't pay for its rush" {
   )
   expect game.numbers_at(:fitted(:basil)) == [5, 13] and game.till() == 1
   expect game.numbers_at(:laundry(14)) == [16] and not game.say("rack").contains("reserved")
+}
+
+test "an alteration says what it does to each reservation" {
+  var game = in_week_two()
+  expect game.say("reserve jasper friday 1 6 9 12 16").contains("Wish granted: 56% like it")
+  saturday = game.say("reserve jasper saturday 5 15 16")
+  expect saturday.contains("Looks like a motley fairy.")
+  expect saturday.count(": ready.") == 2 and saturday.ends_with("16, violet wand: needs a rush.")
+
+  expect game.say("trim 6 lace")
+    == "Altered piece 6: lacy black domino. You have 37 crowns."
+      + " Reserved for Jasper the actor on Friday. WISH NOT MET: 54% like it, and 55% will do."
+  expect game.say("mirror jasper friday").contains("54% like it")
+
+  _ = game.say("dress hugo 16")
+  dyed = game.say("dye 16 gold")
+  expect dyed.contains("Wearing: gold wand.")
+  expect dyed.contains("Reserved for Jasper the actor on Friday. Wish granted: 62% like it")
+  expect dyed.ends_with("Reserved for Jasper the actor on Saturday. Wish granted.")
+
+  _ = game.say("release jasper friday")
+  expect game.say("mirror jasper saturday").count(": ready.") == 3
+}
+
+test "reserved outfits can be twins, and a piece is taken with a notice" {
+  var game = in_week_two()
+  _ = game.say("reserve jasper saturday 5 15 16")
+  for piece in ["gold tiara", "blue leotard"] { _ = game.say("buy {piece} for basil saturday") }
+  expect game.say("buy green wand for basil saturday").contains("TWINS! 86% like Jasper the actor.")
+  expect game.till() == 21
+
+  answer = game.say("reserve basil saturday 16")
+  expect answer.starts_with(
+    "You take piece 16 back from Jasper the actor, who is left half a fairy."
+  )
+  expect answer.contains("Close, but safe: 66% like Jasper the actor.")
+  expect game.say("mirror jasper saturday").contains("Looks like half a fairy.")
+  expect game.say("rack").ends_with("21 green wand")
+  expect game.say("reserve basil saturday 5 15").count("who is left with nothing.") == 2
 }

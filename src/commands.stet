@@ -16,6 +16,7 @@ pub type Command =
   | reserve(Person, Weekday, numbers: List<Int>)
   | release(Person, Weekday, numbers: List<Int>)  // With no numbers, it cancels everything.
   | mirror_ahead(Person, Weekday)
+  | buy_ahead(Garment, Person, Weekday)
   | alter(number: Int, Alteration)
   | rush(numbers: List<Int>)
   | gossip
@@ -24,30 +25,30 @@ pub type Command =
 
 pub data Misread { advice: Text }
 
-pub table Usage | pattern: Str                   | purpose: Str {
-  tonight       | "tonight"                      | "the next party's customers and other guests"
-  week          | "week"                         | "this week's other bookings"
-  calendar      | "calendar"                     | "the season's parties"
-  rack          | "rack"                         | "your pieces, with their numbers"
-  catalog       | "catalog"                      | "what you can buy and alter"
-  disguises     | "disguises"                    | "how the town recognizes each disguise"
-  who           | "who NAME"                     | "someone's tastes, and what they remember"
-  dress         | "dress NAME NUMBER..."         | "fit pieces to one of tonight's customers"
-  undress       | "undress NAME [NUMBER...]"     | "put some or all of them back"
-  reserve       | "reserve NAME DAY NUMBER..."   | "promise pieces for a later party this week"
-  release       | "release NAME DAY [NUMBER...]" | "cancel some or all of those promises"
-  mirror        | "mirror NAME [DAY]"            | "how a customer's outfit will go down"
-  buy           | "buy COLOR KIND [for NAME]"    | "buy a piece, and perhaps fit it"
-  dye           | "dye NUMBER COLOR"             | "change a piece's color"
-  trim          | "trim NUMBER TRIM"             | "change its trim"
-  recut         | "recut NUMBER KIND"            | "turn it into a related piece"
-  rush          | "rush NUMBER..."               | "have pieces in the laundry cleaned at once"
-  gossip        | "gossip"                       | "pay to see tonight's outfits from Grimsby's"
-  party         | "party [anyway]"               | "send everyone off, and read the morning paper"
-  column        | "column"                       | "the latest society column"
-  rules         | "rules"                        | "how outfits are judged and paid for"
-  help          | "help"                         | "this list"
-  quit          | "quit"                         | "close the shop"
+pub table Usage | pattern: Str                      | purpose: Str {
+  tonight       | "tonight"                         | "the next party's customers and other guests"
+  week          | "week"                            | "this week's other bookings"
+  calendar      | "calendar"                        | "the season's parties"
+  rack          | "rack"                            | "your pieces, with their numbers"
+  catalog       | "catalog"                         | "what you can buy and alter"
+  disguises     | "disguises"                       | "how the town recognizes each disguise"
+  who           | "who NAME"                        | "someone's tastes, and what they remember"
+  dress         | "dress NAME NUMBER..."            | "fit pieces to one of tonight's customers"
+  undress       | "undress NAME [NUMBER...]"        | "put some or all of them back"
+  reserve       | "reserve NAME DAY NUMBER..."      | "promise pieces for a later party this week"
+  release       | "release NAME DAY [NUMBER...]"    | "cancel some or all of those promises"
+  mirror        | "mirror NAME [DAY]"               | "how a customer's outfit will go down"
+  buy           | "buy COLOR KIND [for NAME [DAY]]" | "buy a piece, and perhaps fit or reserve it"
+  dye           | "dye NUMBER COLOR"                | "change a piece's color"
+  trim          | "trim NUMBER TRIM"                | "change its trim"
+  recut         | "recut NUMBER KIND"               | "turn it into a related piece"
+  rush          | "rush NUMBER..."                  | "have pieces in the laundry cleaned at once"
+  gossip        | "gossip"                          | "pay to see tonight's outfits from Grimsby's"
+  party         | "party [anyway]"                  | "send everyone off, and read the paper"
+  column        | "column"                          | "the latest society column"
+  rules         | "rules"                           | "how outfits are judged and paid for"
+  help          | "help"                            | "this list"
+  quit          | "quit"                            | "close the shop"
 }
 
 // Returns none for a blank line.
@@ -69,6 +70,8 @@ pub fn parse(line: Str) -> Command? {
     (:mirror, [name, day]) => :mirror_ahead(person(name), weekday(day))
     (:buy, [hue, cut]) => :buy(garment(hue, cut), none)
     (:buy, [hue, cut, "for", name]) => :buy(garment(hue, cut), person(name))
+    (:buy, [hue, cut, "for", name, day]) =>
+      :buy_ahead(garment(hue, cut), person(name), weekday(day))
     (:dye, [piece, hue]) => :alter(number(piece), :dye(color(hue)))
     (:trim, [piece, name]) => :alter(number(piece), :trim(trim(name)))
     (:recut, [piece, cut]) => :alter(number(piece), :recut(kind(cut)))

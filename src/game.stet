@@ -101,8 +101,15 @@ fn Game.carry_out(edit self, command: Command) -> Page {
     :mirror_ahead(person, day) => mirror.reflection(@season, @later_customer(person, day))
     :buy(garment, customer) => {
       at = @season.shop.buy(garment)
-      if customer is some(person) { @season.shop.fit(@customer(person).person, at) }
+      if customer is some(person) { @season.fit(@customer(person).person, at) }
       @report_work("Bought", at)
+    }
+    :buy_ahead(garment, person, day) => {
+      guest = @later_customer(person, day)
+      at = @season.shop.buy(garment)
+      var page = @report_work("Bought", at)
+      page.append(@reserve(guest, [at + 1]))
+      page
     }
     :alter(number, alteration) => {
       at = @position(number)
@@ -284,12 +291,18 @@ fn Game.rush(edit self, numbers: [Int]) -> Page {
   Page.of("Cleaned, and back on the rack. You have {crowns(@season.shop.crowns)}.")
 }
 
-// Describes a piece that was just bought or altered, and the outfit that it's part of.
+// Describes a piece that was just bought or altered, and the outfits that it's part of.
 fn Game.report_work(self, verb: Str, at: Size) -> Page {
   piece = @season.shop.pieces[at]
   var page =
     Page.of("{verb} piece {at + 1}: {piece.garment}. You have {crowns(@season.shop.crowns)}.")
   if piece.place is :fitted(person) { page.append(mirror.reflection(@season, @customer(person))) }
+  for guest in @season.guests {
+    if not piece.is_reserved(guest.person, guest.party) { continue }
+    status = mirror.wish_status(@season, guest, @season.outfit_of(guest))
+    page.append(Page.of("Reserved for {guest.name_and_day()}. {status}"))
+  }
+
   page
 }
 

@@ -88,7 +88,7 @@ fn style_forecast(season: Season, party: Party, look: Look) -> Text {
   "{forecast} If those who aren't dressed stay home, it will be {as_things_stand}."
 }
 
-fn wish_status(season: Season, guest: Guest, outfit: Outfit) -> Text {
+pub fn wish_status(season: Season, guest: Guest, outfit: Outfit) -> Text {
   is_granted = guest.wish.is_granted(outfit, guest.person, season.past)
   status = if is_granted { "Wish granted" } else { "WISH NOT MET" }
   if guest.wish is :imitate(memory) {
