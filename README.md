@@ -22,6 +22,17 @@ with two customers who both want to be a magician, and this gets them through th
 Each fitting shows what the town will take the outfit for. After the party, Mrs. Magpie's column
 gives Lady Ada a nod, and next week some of those who saw or read about her will want the same.
 
+`week` shows who is coming later in the week, and you can reserve pieces for them ahead:
+
+    reserve hugo friday 2 12 18
+    buy blue eyepatch for hugo friday
+    mirror hugo friday
+    release hugo friday 18
+
+Each reserved piece is forecast as "ready" or "needs a rush", and a command that would leave one
+still out on its day is refused. On the day, reservations become fittings, and those in the laundry
+are rushed while the till can pay.
+
 Nothing is saved, but the same seed and commands always replay the same season.
 
 ## What's proved

@@ -102,6 +102,15 @@ pub fn rules() -> Page {
     """)
   page.gap()
   page.say("""
+    RESERVATIONS. It's free to `reserve` pieces for a later party this week, giving its day in full,
+    and they can still be worn before then. If all that's fitted or reserved earlier is worn, a
+    piece that's "ready" will be on the rack on its day, and one that "needs a rush" in the
+    laundry. Anything that would leave it still out is refused. On the day, once the last takings
+    are in, reservations become fittings. Pieces in the laundry are rushed for {crowns(rush_price)}
+    each, lowest number first, and if the till can't pay, that reservation lapses.
+    """)
+  page.gap()
+  page.say("""
     RESEMBLANCE. In each slot that either outfit fills, the same kind of piece counts 50%, the
     same color 40% and the same trim 10%. An average of {copy_threshold}% passes for a copy. At
     {twin_threshold}%, two guests in one room are twins, and both are mortified.
@@ -146,5 +155,7 @@ test "the handbook fits a terminal" {
 test "the handbook takes its figures from the rules" {
   expect "{catalog()}".contains("back  cape 8, wings 9, tail 5")
   expect "{disguises()}".contains("fangs, cape, tailcoat/gown, goblet")
+  expect rules().lines.join(" ").contains("rushed for 2 crowns each, lowest number first")
+  expect "{help()}".contains("reserve NAME DAY NUMBER...")
   expect "{calendar()}".contains("Week 4  Sat  the Grand Masquerade")
 }
