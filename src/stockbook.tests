@@ -1,12 +1,13 @@
 // A plain stock book follows random commands, and the shop has to agree with it after each one:
-// where every piece is, what it looks like, and what's in the till. So a command that's wrongly
-// refused is caught too. The prices and days come from the handbook's words.
+// where every piece is, what it looks like, whom it's promised to, and what's in the till. So a
+// command that's wrongly refused is caught too. The prices and days come from the handbook's words.
 import random { Rng }
 import ./alterations { families }
 import ./game { Game }
 import ./garments { Color, Garment, Kind, Trim }
+import ./helpers { flat }
 import ./shop { Piece }
-import ./town { Party, Person }
+import ./town { Party, Person, weekday }
 
 type Order =
   | buy(Color, Kind, customer: Person?)
@@ -17,6 +18,13 @@ type Order =
   | undress(Person, List<Int>)
   | rush(List<Int>)
   | gossip
+  | reserve(Booking, List<Int>)
+  | release(Booking, List<Int>)
+  | buy_ahead(Color, Kind, Booking)
+
+data Booking { customer: Person, party: Party }
+
+fn Booking.words(self) -> Text { "{@customer.name} {weekday(@party.day)}" }
 
 fn Order.line(self) -> Text {
   match self {
@@ -29,12 +37,21 @@ fn Order.line(self) -> Text {
     :undress(person, numbers) => "undress {person.name} {spelled(numbers)}"
     :rush(numbers) => "rush {spelled(numbers)}"
     :gossip => "gossip"
+    :reserve(booking, numbers) => "reserve {booking.words()} {spelled(numbers)}"
+    :release(booking, numbers) => "release {booking.words()} {spelled(numbers)}"
+    :buy_ahead(color, kind, booking) => "buy {color.name} {kind.name} for {booking.words()}"
   }
 }
 
 fn spelled(numbers: [Int]) -> Text { numbers.map(number => "{number}").join(" ") }
 
-data Entry { garment: Garment, fitted_to: Person? = none, loan: Loan? = none }
+data Entry {
+  garment: Garment,
+  fitted_to: Person? = none,
+  loan: Loan? = none,
+  promises: List<Booking> = [],
+}
+
 data Loan { customer: Person, back: Int }
 data Refused {}
 
@@ -43,6 +60,7 @@ type Book {
   till: Int,
   today: Int,
   customers: List<Person>,
+  later: List<Booking> = [],  // the customers of this week's later parties
   has_gossip: Bool = false,
 }
 
@@ -59,6 +77,7 @@ fn Book.pieces(self) -> List<Piece> {
       (none, some(person)) => :fitted(person)
       (none, none) => :rack
     },
+    reserved: Map.of(entry.promises, promise => (promise.party, promise.customer)),
   })
 }
 
@@ -75,6 +94,38 @@ fn Book.dress(edit self, person: Person, numbers: [Int]) {
       entry.fitted_to = none
     }
   }
+}
+
+fn Book.reserve(edit self, booking: Booking, numbers: [Int]) {
+  slots = Set.of(numbers.map(number => @entry(number).garment.kind.slot))
+  refuse_unless(@later.has(booking) and slots.size == Set.of(numbers).size)
+  for at, edit entry in @entries {
+    if numbers.has(at + 1) {
+      entry.promises.retain(promise => promise.party != booking.party)
+      entry.promises.push(booking)
+    } else if slots.has(entry.garment.kind.slot) {
+      entry.promises.retain(promise => promise != booking)
+    }
+  }
+}
+
+fn Book.release(edit self, booking: Booking, numbers: [Int]) {
+  refuse_unless(@later.has(booking) and numbers.all(number => @entry(number).promises.has(booking)))
+  for at, edit entry in @entries {
+    if numbers.is_empty() or numbers.has(at + 1) {
+      entry.promises.retain(promise => promise != booking)
+    }
+  }
+}
+
+fn day_back(wearer: Person, worn_on: Int) -> Int {
+  worn_on + if wearer.tardy { 3 } else { 1 }
+}
+
+fn Entry.is_back_by(self, day: Int, today: Int) -> Bool {
+  if @loan is some(loan) and loan.back > day { return false }
+  if @fitted_to is some(wearer) and day_back(wearer, today) > day { return false }
+  not @promises.any(other => other.party.day < day < day_back(other.customer, other.party.day))
 }
 
 fn Book.alter(edit self, number: Int, altered: Garment, price: Int) {
@@ -119,15 +170,24 @@ fn Book.enter(edit self, order: Order) {
       if not @has_gossip { @till -= 3 }
       @has_gossip = true
     }
+    :reserve(booking, numbers) => @reserve(booking, numbers)
+    :release(booking, numbers) => @release(booking, numbers)
+    :buy_ahead(color, kind, booking) => {
+      @enter(:buy(color, kind, none))
+      @reserve(booking, [@entries.size])
+    }
   }
 
   refuse_unless(@till >= 0)
+  for entry in @entries {
+    refuse_unless(entry.promises.all(promise => entry.is_back_by(promise.party.day, @today)))
+  }
 }
 
 fn Book.hold_party(edit self, next_day: Int) {
   for edit entry in @entries {
     if entry.fitted_to.take() is some(customer) {
-      entry.loan = Loan { customer, back: @today + if customer.tardy { 3 } else { 1 } }
+      entry.loan = Loan { customer, back: day_back(customer, @today) }
     }
 
     if entry.loan is some(loan) and loan.back + 2 <= next_day { entry.loan = none }
@@ -135,6 +195,21 @@ fn Book.hold_party(edit self, next_day: Int) {
 
   @today = next_day
   @has_gossip = false
+}
+
+fn Book.keep_promises(edit self) {
+  for edit entry in @entries {
+    due = entry.promises.find_where(promise => promise.party.day == @today) else continue
+    customer = entry.promises.remove(due).customer
+    if entry.loan is some(loan) {
+      expect loan.back <= @today
+      if @till < 2 { continue }
+      @till -= 2
+      entry.loan = none
+    }
+
+    entry.fitted_to = customer
+  }
 }
 
 fn pick<T: Copy>(items: [T], edit rng: Rng) -> T { items[rng.below(items.size)] }
@@ -162,15 +237,67 @@ fn Book.random_order(self, edit rng: Rng) -> Order {
   }
 }
 
+// Half of these go for pieces that are already spoken for, so that promises meet.
+fn Book.random_reservation(self, edit rng: Rng) -> Order {
+  var booking = pick(@later, edit rng)
+  if rng.below(10) == 0 { booking.customer = pick(Person.all, edit rng) }
+  every_number = List.filled_by(@entries.size + 2, number => number)
+  busy = every_number.filter(one => {
+    @entries.get(one - 1) is some(entry)
+      and (entry.fitted_to is not none or not entry.promises.is_empty())
+  })
+
+  numbers = if busy.is_empty() or rng.below(2) == 0 { every_number } else { busy }
+  match rng.below(8) {
+    0 => :buy_ahead(pick(Color.all, edit rng), pick(Kind.all, edit rng), booking)
+    1 | 2 => :release(booking, rng.sample(numbers, rng.below(3)))
+    else => :reserve(booking, List.filled_by(1 + rng.below(3), _ => pick(numbers, edit rng)))
+  }
+}
+
+// Reads the mirror's forecasts, and plays on to their day without changing anything.
+fn check_forecasts(take game: Game, booking: Booking) {
+  mirror = flat(game.respond("mirror {booking.words()}") else panic("the line isn't blank"))
+  pieces = game.season.shop.pieces
+  var report = ""
+  while game.season.tonight != booking.party {
+    report = flat(game.respond("party anyway") else panic("the line isn't blank"))
+  }
+
+  for at, piece in pieces {
+    if piece.reserved.get(booking.party) != booking.customer { continue }
+    is_fitted = game.season.shop.pieces[at].place == :fitted(booking.customer)
+    was_rushed = report.contains("Piece {at + 1} was rushed")
+    if mirror.contains("Piece {at + 1}, {piece.garment}: ready.") {
+      expect is_fitted and not was_rushed
+    } else {
+      expect mirror.contains("Piece {at + 1}, {piece.garment}: needs a rush.")
+      expect is_fitted == was_rushed and (is_fitted or game.season.shop.crowns < 2)
+    }
+
+    expect report.contains("{booking.customer.title} is missing piece {at + 1},") != is_fitted
+  }
+}
+
 // Returns the orders that were accepted.
-fn booked_season(seed: Int) -> List<Order> {
+fn booked_season(seed: Int, reserves: Bool = false) -> List<Order> {
   var game = Game.new(seed), rng = random.new(seed), accepted = List<Order>()
   entries = game.season.shop.pieces.map(piece => Entry { garment: piece.garment })
   var book = Book { entries, till: 40, today: Party.supper.day, customers: [] }
   for party in Party.all {
     book.customers = game.season.customers_at(party).map(guest => guest.person)
-    for _ in 0..15 {
-      order = book.random_order(edit rng)
+    book.later = game.season.guests
+      .filter(guest => guest.is_customer() and guest.party.day > party.day)
+      .map(guest => Booking { customer: guest.person, party: guest.party })
+    plans_ahead = reserves and not book.later.is_empty()
+    orders = if plans_ahead { 30 } else { 15 }
+    for _ in 0..orders {
+      order = if plans_ahead and rng.below(2) == 0 {
+        book.random_reservation(edit rng)
+      } else {
+        book.random_order(edit rng)
+      }
+
       _ = game.respond(order.line())
       var draft = copy book
       {
@@ -182,9 +309,11 @@ fn booked_season(seed: Int) -> List<Order> {
       expect game.season.shop.pieces == book.pieces() and game.season.shop.crowns == book.till
     }
 
+    if plans_ahead { check_forecasts(game, pick(book.later, edit rng)) }
     report = game.respond("party anyway") else panic("the line isn't blank")
     book.hold_party((party.next() else party).day)
     book.till += printed_takings(report.lines)
+    book.keep_promises()
     expect game.season.shop.pieces == book.pieces() and game.season.shop.crowns == book.till
   }
 
@@ -208,4 +337,16 @@ test "the stock book's seasons reach the orders that are seldom accepted" {
   expect accepted.any(order => order is :dress(_, [_, _, _]))
   expect accepted.any(order => order is :recut(_, _))
   expect accepted.any(order => order is :buy(_, _, some(_)))
+}
+
+test "reservations agree with the stock book, and their forecasts come true" (seed: Int) {
+  _ = booked_season(seed, reserves: true)
+}
+
+test "the stock book's seasons reach each kind of reservation" {
+  accepted =
+    List.filled_by(20, seed => booked_season(seed, reserves: true)).flat_map(orders => orders)
+  expect accepted.any(order => order is :reserve(_, [_, _, _]))
+  expect accepted.any(order => order is :release(_, [_, ..]))
+  expect accepted.any(order => order is :buy_ahead(_, _, _))
 }
