@@ -19,6 +19,10 @@ pub type Game { pub readonly season: Season, latest_column: Page? = none, has_qu
   claim every piece in @season.shop.pieces {
     if piece.place is :fitted(person) { @season.serves_tonight(person) }
   }
+  // A reservation is for a customer of a later party, and so none outlasts its day.
+  claim every piece in @season.shop.pieces {
+    every party, customer in piece.reserved { @season.serves_later(customer, party) }
+  }
   // No command, now or added later, gets a piece back early or skips the laundry unpaid.
   claim every method { keeps_pieces_away(old @season, @season) }
   // Only a party changes what the town remembers, or puts money in the till.
@@ -34,10 +38,16 @@ spec fn keeps_pieces_away(before: Season, after: Season) -> Bool {
   has_paid = after.shop.crowns <= before.shop.crowns - 2
   after.shop.pieces.size >= before.shop.pieces.size and every at, piece in before.shop.pieces {
     now = after.shop.pieces[at].place
+
+    // The takings hide what a rush costs on the day, so `hand_over_all` claims that.
+    is_handed_over = after.tonight != before.tonight
+      and now is :fitted(customer)
+      and piece.is_reserved(customer, after.tonight)
     now == piece.place or match piece.place {
       :out(_, due) => (now is :laundry(ready) and due <= today and due + 2 <= ready)
         or (now == :rack and due + 2 <= today)
-      :laundry(ready) => now == :rack and (ready <= today or has_paid)
+        or (is_handed_over and due <= today)
+      :laundry(ready) => (now == :rack and (ready <= today or has_paid)) or is_handed_over
       :rack | :fitted(_) => true
     }
   }
@@ -46,7 +56,11 @@ spec fn keeps_pieces_away(before: Season, after: Season) -> Bool {
 spec fn nothing_comes_or_goes(before: Shop, after: Shop) -> Bool {
   after.pieces.size >= before.pieces.size and every at, piece in before.pieces {
     now = after.pieces[at]
-    if piece.place.is_in_shop() { now.place.is_in_shop() } else { now == piece }
+    if piece.place.is_in_shop() {
+      now.place.is_in_shop()
+    } else {
+      now.place == piece.place and now.garment == piece.garment
+    }
   }
 }
 
@@ -221,6 +235,8 @@ fn Game.undress(edit self, person: Person, numbers: [Int]) -> Page {
 }
 
 fn Game.reserve(edit self, guest: Guest, numbers: [Int]) -> Page {
+  proved require @season.serves_later(guest.person, guest.party)
+
   var chosen = Map<Slot, Int>(), taken = List<(Int, Person)>()
   for number in numbers {
     at = @position(number)
@@ -343,6 +359,13 @@ fn Game.hold_party(edit self, is_forced: Bool) -> Page {
 
   var page = column.review(@season.room(), @season.guests_at(party), @season.past)
   receipts = @season.hold_party()
+  prove reservations.has_no_fittings(@season.shop)
+  prove every piece in @season.shop.pieces {
+    every later, customer in piece.reserved {
+      later == @season.tonight or @season.serves_later(customer, later)
+    }
+  }
+
   handovers = hand_over_all(edit @season.shop, @season.tonight)
   if party.ends_week() and not @season.is_over { page.append(column.decree(@season.fashion)) }
   @latest_column = page

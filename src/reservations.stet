@@ -53,10 +53,77 @@ pub type Outcome = fitted | rushed | lapsed
 
 pub data Handover { at: Size, customer: Person, outcome: Outcome }
 
+pub spec fn has_no_fittings(shop: Shop) -> Bool {
+  every piece in shop.pieces { piece.place is not :fitted(_) }
+}
+
+pub spec fn rushes_needed(pieces: [Piece], party: Party) -> Int {
+  pieces.count(piece => piece.reserved.has(party) and piece.place is :laundry(_))
+}
+
+// Whether just this party's reservation has ended, and in a fitting unless its rush went unpaid.
+pub spec fn is_handed_over(was: Piece, now: Piece, party: Party, can_pay: Bool) -> Bool {
+  keeps_the_rest = now.garment == was.garment and every other: Party {
+    now.reserved.get(other) == if other == party { none } else { was.reserved.get(other) }
+  }
+
+  customer = was.reserved.get(party) else return keeps_the_rest and now.place == was.place
+  keeps_the_rest and match was.place {
+    :rack | :fitted(_) => now.place == :fitted(customer)
+    :laundry(_) => now.place == if can_pay { :fitted(customer) } else { was.place }
+    :out(_, _) => false
+  }
+}
+
+spec fn outcome_for(piece: Piece, can_pay: Bool) -> Outcome {
+  if piece.place is not :laundry(_) { :fitted } else if can_pay { :rushed } else { :lapsed }
+}
+
 // Turns the party's reservations into fittings. The lowest numbers have first call on the till.
 pub fn hand_over_all(edit shop: Shop, party: Party) -> List<Handover> {
+  claim shop.pieces.size == (old shop.pieces).size
+  claim if has_no_fittings(old shop) {
+    every at, piece in old shop.pieces {
+      can_pay = rushes_needed((old shop.pieces)[..at], party) < old shop.crowns / 2
+      is_handed_over(piece, shop.pieces[at], party, can_pay)
+    }
+  }
+
+  // What's left in the book was there before, and is for other parties.
+  claim if has_no_fittings(old shop) {
+    every at, piece in shop.pieces {
+      every other, customer in piece.reserved {
+        other != party and (old shop.pieces)[at].is_reserved(customer, other)
+      }
+    }
+  }
+
+  // Each rush costs two crowns, and nothing else costs anything.
+  claim if has_no_fittings(old shop) {
+    shop.crowns
+      == old shop.crowns - 2 * min(rushes_needed(old shop.pieces, party), old shop.crowns / 2)
+  }
+
   var handovers = List<Handover>()
   for at in 0..shop.pieces.size {
+    invariant shop.pieces.size == (old shop.pieces).size
+    invariant if has_no_fittings(old shop) {
+      every other, piece in old shop.pieces {
+        can_pay = rushes_needed((old shop.pieces)[..other], party) < old shop.crowns / 2
+        if other < at {
+          is_handed_over(piece, shop.pieces[other], party, can_pay)
+        } else {
+          identical(shop.pieces[other], piece)
+        }
+      }
+    }
+
+    invariant if has_no_fittings(old shop) {
+      shop.crowns
+        == old shop.crowns
+          - 2 * min(rushes_needed((old shop.pieces)[..at], party), old shop.crowns / 2)
+    }
+
     customer = shop.pieces[at].reserved.get(party) else continue
     handovers.push(Handover { at, customer, outcome: hand_over(edit shop, customer, party, at) })
   }
@@ -65,6 +132,17 @@ pub fn hand_over_all(edit shop: Shop, party: Party) -> List<Handover> {
 }
 
 fn hand_over(edit shop: Shop, customer: Person, party: Party, at: Size) -> Outcome {
+  proved require at < shop.pieces.size and shop.pieces[at].is_reserved(customer, party)
+  claim shop.pieces.size == (old shop.pieces).size
+  claim shop.crowns == old shop.crowns - if result == :rushed { 2 } else { 0 }
+  claim result == outcome_for((old shop.pieces)[at], old shop.crowns >= 2)
+  claim is_handed_over((old shop.pieces)[at], shop.pieces[at], party, old shop.crowns >= 2)
+  claim every other, piece in old shop.pieces {
+    is_displaced = piece.place == :fitted(customer)
+      and piece.garment.kind.slot == (old shop.pieces)[at].garment.kind.slot
+    other == at or is_displaced or identical(shop.pieces[other], piece)
+  }
+
   shop.release(party, at)
   needs_rush = shop.pieces[at].place is :laundry(_)
   if needs_rush {

@@ -97,10 +97,16 @@ pub fn Season.customers_at(self, party: Party) -> List<Guest> {
   @guests_at(party).filter(guest => guest.is_customer())
 }
 
-pub spec fn Season.serves_tonight(self, person: Person) -> Bool {
+pub spec fn Season.serves(self, person: Person, party: Party) -> Bool {
   any guest in @guests {
-    guest.person == person and guest.party == @tonight and guest.from_rival is none
+    guest.person == person and guest.party == party and guest.from_rival is none
   }
+}
+
+pub spec fn Season.serves_tonight(self, person: Person) -> Bool { @serves(person, @tonight) }
+
+pub spec fn Season.serves_later(self, person: Person, party: Party) -> Bool {
+  party.week() == @tonight.week() and party.day > @tonight.day and @serves(person, party)
 }
 
 // Where a piece is while tonight's party lasts. The days are the handbook's.
@@ -218,6 +224,7 @@ pub fn Season.hold_party(edit self) -> List<Receipt> {
   claim every at, piece in old @shop.pieces {
     sent = (old self).during_party(piece.place)
     @shop.pieces[at].garment == piece.garment
+      and identical(@shop.pieces[at].reserved, piece.reserved)
       and kept_schedule(sent, @shop.pieces[at].place, (old @tonight).day, @tonight.day)
   }
 
@@ -254,10 +261,10 @@ fn settle(edit shop: Shop, receipts: [Receipt], party: Party) {
 
 spec fn is_settled(was: Piece, now: Piece, receipts: [Receipt], party: Party) -> Bool {
   if was.place is :fitted(person) and receipts.any(paid => paid.customer == person) {
-    return now == Piece { ..was, place: :out(person, party.day + days_kept(person)) }
+    return identical(now, Piece { ..was, place: :out(person, party.day + days_kept(person)) })
   }
 
-  now == was
+  identical(now, was)
 }
 
 fn Season.move_on(edit self) {
@@ -281,6 +288,7 @@ fn pass_days(edit shop: Shop, first: Int, last: Int) {
   claim shop.pieces.size == (old shop.pieces).size
   claim every at, piece in old shop.pieces {
     shop.pieces[at].garment == piece.garment
+      and identical(shop.pieces[at].reserved, piece.reserved)
       and kept_schedule(piece.place, shop.pieces[at].place, first, last)
   }
 

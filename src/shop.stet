@@ -46,12 +46,24 @@ spec fn compete(a: Piece, b: Piece) -> Bool {
   a.place is :fitted(_) and a.place == b.place and a.garment.kind.slot == b.garment.kind.slot
 }
 
+spec fn compete_at(a: Piece, b: Piece, party: Party) -> Bool {
+  a.reserved.has(party)
+    and a.reserved.get(party) == b.reserved.get(party)
+    and a.garment.kind.slot == b.garment.kind.slot
+}
+
 // A piece is known by its position, which never changes.
 pub type Shop { pub readonly pieces: List<Piece>, pub readonly crowns: Int }
   claim @crowns >= 0
   // Nobody is fitted with two pieces for one slot.
   claim every i, a in @pieces {
     every j, b in @pieces { i == j or not compete(a, b) }
+  }
+  // Nor is anybody promised two for one slot at one party.
+  claim every i, a in @pieces {
+    every j, b in @pieces {
+      every party: Party { i == j or not compete_at(a, b, party) }
+    }
   }
   claim every method {
     @pieces.size >= (old @pieces).size
@@ -92,6 +104,8 @@ pub fn Shop.fit(edit self, person: Person, at: Size) {
   claim every other, piece in old @pieces {
     is_displaced = piece.is_fitted(person, (old @pieces)[at].garment.kind.slot)
     @pieces[other].garment == piece.garment
+      and identical(@pieces[other].reserved, piece.reserved)
+      and @pieces[other].place.is_in_shop() == piece.place.is_in_shop()
       and (other == at or is_displaced or @pieces[other] == piece)
   }
 
@@ -179,10 +193,11 @@ pub fn Shop.rent(edit self, person: Person, due: Int) {
 // Takes in the pieces that are due back, and hangs up those that are clean.
 pub fn Shop.start_day(edit self, day: Int) {
   claim every at, piece in old @pieces {
-    @pieces[at].place == match piece.place {
-      :out(_, due) if due <= day => :laundry(day + laundry_days)
-      :laundry(ready) if ready <= day => :rack
-      else => piece.place
+    now = @pieces[at].place
+    match piece.place {
+      :out(_, due) if due <= day => now is :laundry(ready) and ready == day + laundry_days
+      :laundry(ready) if ready <= day => now == :rack
+      else => now == piece.place
     }
   }
 
