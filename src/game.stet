@@ -8,7 +8,7 @@ import ./guests { Guest }
 import ./handbook
 import ./mirror
 import ./page { Page, crowns, in_prose }
-import ./reservations { Clash, hand_over_all }
+import ./reservations { Clash, hand_over_all, is_always_back }
 import ./screens
 import ./season { Season }
 import ./shop { Piece, Refusal, Shop }
@@ -23,6 +23,8 @@ pub type Game { pub readonly season: Season, latest_column: Page? = none, has_qu
   claim every piece in @season.shop.pieces {
     every party, customer in piece.reserved { @season.serves_later(customer, party) }
   }
+  // A reserved piece is back from every earlier wearer by its day.
+  claim every piece in @season.shop.pieces { is_always_back(piece, @season.tonight) }
   // No command, now or added later, gets a piece back early or skips the laundry unpaid.
   claim every method { keeps_pieces_away(old @season, @season) }
   // Only a party changes what the town remembers, or puts money in the till.

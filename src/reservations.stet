@@ -26,26 +26,48 @@ pub fn forecast(piece: Piece, tonight: Party, party: Party) -> Forecast {
 
 // Where the piece is left by the last person to wear it before the party.
 fn after_last_wearing(piece: Piece, tonight: Party, party: Party) -> Place {
-  var place = piece.place
-  if place is :fitted(wearer) { place = :out(wearer, tonight.day + days_kept(wearer)) }
-  for earlier in Party.all {
-    if earlier.day < party.day and piece.reserved.get(earlier) is some(wearer) {
-      place = :out(wearer, earlier.day + days_kept(wearer))
-    }
-  }
-
-  place
+  last = Party.all.last_where(earlier => earlier.day < party.day and piece.reserved.has(earlier))
+  if last is some(earlier) { return sent_out(piece.reserved[earlier], earlier) }
+  if piece.place is :fitted(wearer) { sent_out(wearer, tonight) } else { piece.place }
 }
+
+fn sent_out(wearer: Person, party: Party) -> Place { :out(wearer, party.day + days_kept(wearer)) }
 
 // The wearer would still have the piece when the customer needs it.
 pub data Clash { at: Size, wearer: Person, due: Int, customer: Person, party: Party }
 
+// The days are the handbook's.
+spec fn day_back(wearer: Person, party: Party) -> Int {
+  party.day + if wearer.tardy { 3 } else { 1 }
+}
+
+// Whether everyone who has the piece before the party, or is to have it, returns it in time.
+spec fn is_back_for(piece: Piece, tonight: Party, party: Party) -> Bool {
+  if piece.place is :out(_, due) and due > party.day { return false }
+  if piece.place is :fitted(wearer) and day_back(wearer, tonight) > party.day { return false }
+  every earlier, wearer in piece.reserved {
+    not earlier.day < party.day < day_back(wearer, earlier)
+  }
+}
+
+pub spec fn is_always_back(piece: Piece, tonight: Party) -> Bool {
+  every party, _ in piece.reserved { is_back_for(piece, tonight, party) }
+}
+
 // Fails unless the piece will be back for each of its reservations.
 pub fn check_promises(at: Size, piece: Piece, tonight: Party) {
+  claim succeeds == is_always_back(piece, tonight)
+
   for party, customer in piece.reserved {
     if forecast(piece, tonight, party) is :still_out(wearer, due) {
       fail Clash { at, wearer, due, customer, party }
     }
+  }
+
+  // A piece that's back from where it is now for its first reservation is back for the others.
+  prove if Party.all.first_where(party => piece.reserved.has(party)) is some(first) {
+    is_back_for(piece, tonight, first)
+      and every party, _ in piece.reserved { first.day <= party.day }
   }
 }
 
