@@ -24,7 +24,10 @@ pub type Game { pub readonly season: Season, latest_column: Page? = none, has_qu
     every party, customer in piece.reserved { @season.serves_later(customer, party) }
   }
   // A reserved piece is back from every earlier wearer by its day.
-  claim every piece in @season.shop.pieces { is_always_back(piece, @season.tonight) }
+  claim @season.can_keep_promises()
+  claim every piece in @season.shop.pieces {
+    reservations.fits_calendar(piece.place, @season.tonight)
+  }
   // No command, now or added later, gets a piece back early or skips the laundry unpaid.
   claim every method { keeps_pieces_away(old @season, @season) }
   // Only a party changes what the town remembers, or puts money in the till.
@@ -324,9 +327,15 @@ fn Game.report_work(self, verb: Str, at: Size) -> Page {
   page
 }
 
-spec fn after_party(season: Season) -> Season {
+// The day of the next party, with the takings in and its reservations yet to be fitted.
+spec fn next_morning(season: Season) -> Season {
   var next = season
   _ = next.hold_party()
+  next
+}
+
+spec fn after_party(season: Season) -> Season {
+  var next = next_morning(season)
   _ = hand_over_all(edit next.shop, next.tonight)
   next
 }
@@ -341,6 +350,20 @@ fn Game.hold_party(edit self, is_forced: Bool) -> Page {
   // The season holds one party and fits the next one's reservations. Nothing else touches the till
   // or the pieces.
   claim if succeeds { identical(@season, after_party(old @season)) }
+
+  // The forecast is true.
+  claim if succeeds {
+    every at, piece in old @season.shop.pieces {
+      morning = next_morning(old @season).shop.pieces[at].place
+      reservations.bears_out_forecasts(
+        piece,
+        morning,
+        @season.shop.pieces[at],
+        old @season.tonight,
+        @season.tonight,
+      )
+    }
+  }
 
   // Each look that readers will remember is in the column that the player is shown.
   claim if succeeds {
@@ -368,7 +391,23 @@ fn Game.hold_party(edit self, is_forced: Bool) -> Page {
     }
   }
 
+  spec morning = @season.shop.pieces
   handovers = hand_over_all(edit @season.shop, @season.tonight)
+  prove every at, was in old @season.shop.pieces {
+    now = @season.shop.pieces[at]
+    reservations.bears_out_forecasts(was, morning[at].place, now, party, @season.tonight)
+      and is_always_back(now, @season.tonight)
+      and reservations.fits_calendar(now.place, @season.tonight)
+  } by {
+    reservations.forecasts_come_true(
+      was,
+      morning[at],
+      @season.shop.pieces[at],
+      party,
+      @season.tonight,
+    )
+  }
+
   if party.ends_week() and not @season.is_over { page.append(column.decree(@season.fashion)) }
   @latest_column = page
 

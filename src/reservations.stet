@@ -1,5 +1,5 @@
 // Whether a reserved piece will be back and clean by its day, and what becomes of it then.
-import ./shop { Piece, Place, Shop, days_kept, laundry_days }
+import ./shop { Piece, Place, Shop, days_kept, kept_schedule, laundry_days }
 import ./town { Party, Person }
 
 pub type Forecast = ready | needs_rush | still_out(wearer: Person, due: Int)
@@ -173,4 +173,52 @@ fn hand_over(edit shop: Shop, customer: Person, party: Party, at: Size) -> Outco
 
   shop.fit(customer, at) catch _ { panic("a reserved piece is back by its day") }
   if needs_rush { :rushed } else { :fitted }
+}
+
+// No piece is overdue. None is due on a Thursday either, or it would come clean on Saturday, and a
+// reservation that lapsed on Friday would leave it ready when it was forecast to need a rush.
+pub spec fn fits_calendar(place: Place, tonight: Party) -> Bool {
+  match place {
+    :out(_, due) => due > tonight.day and due % 7 != 3
+    :laundry(clean) => clean % 7 != 5
+    :rack | :fitted(_) => true
+  }
+}
+
+// Whether each forecast for the next party has come true by that morning, and each later one still
+// stands once the next party's pieces have been handed over.
+pub spec fn bears_out_forecasts(
+  was: Piece,
+  morning: Place,
+  now: Piece,
+  last: Party,
+  next: Party,
+) -> Bool {
+  every party, customer in was.reserved {
+    promised = forecast(was, last, party)
+    if party != next {
+      now.is_reserved(customer, party) and forecast(now, next, party) == promised
+    } else if promised == :ready {
+      morning == :rack and now.place == :fitted(customer)
+    } else {
+      promised == :needs_rush and morning is :laundry(_)
+    }
+  }
+}
+
+// Whether the piece went through the last party and the days after it as the handbook says.
+pub spec fn is_next_morning(was: Piece, morning: Piece, last: Party, next: Party) -> Bool {
+  sent = if was.place is :fitted(wearer) { sent_out(wearer, last) } else { was.place }
+  identical(morning.reserved, was.reserved)
+    and kept_schedule(sent, morning.place, last.day, next.day)
+}
+
+pub proof fn forecasts_come_true(was: Piece, morning: Piece, now: Piece, last: Party, next: Party) {
+  require next == (last.next() else last)
+  require every party, _ in was.reserved { party.week() == last.week() and party.day > last.day }
+  require is_always_back(was, last) and fits_calendar(was.place, last)
+  require is_next_morning(was, morning, last, next)
+  require is_handed_over(morning, now, next, true) or is_handed_over(morning, now, next, false)
+  claim bears_out_forecasts(was, morning.place, now, last, next)
+  claim is_always_back(now, next) and fits_calendar(now.place, next)
 }

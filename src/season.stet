@@ -6,7 +6,7 @@ import ./guests { Guest, invite, nobody_comes_twice }
 import ./judging { Room, has_one_look_each, has_twin }
 import ./memory { Evening, Look }
 import ./receipts { Receipt, receipt, verdict }
-import ./reservations { check_promises }
+import ./reservations { check_promises, is_always_back }
 import ./shop { Piece, Place, Shop, days_kept, kept_schedule }
 import ./town { Party, Person }
 import ./wishes { is_informed }
@@ -124,14 +124,23 @@ pub fn Season.buy_gossip(edit self) {
   @has_gossip = true
 }
 
+// Whether each reserved piece is back from every earlier wearer by its day.
+pub spec fn Season.can_keep_promises(self) -> Bool {
+  every piece in @shop.pieces { is_always_back(piece, @tonight) }
+}
+
 // Fits a piece for tonight, unless it would then be back too late for a reservation.
 pub fn Season.fit(edit self, person: Person, at: Size) {
+  claim if (old self).can_keep_promises() { @can_keep_promises() }
+
   check_promises(at, Piece { ..@shop.pieces[at], place: :fitted(person) }, @tonight)
   @shop.fit(person, at)
 }
 
 // Reserves a piece, unless it would be back too late for this reservation or another.
 pub fn Season.reserve(edit self, person: Person, party: Party, at: Size) {
+  claim if (old self).can_keep_promises() { @can_keep_promises() }
+
   var promised = copy @shop.pieces[at]
   promised.reserved[party] = person
   check_promises(at, promised, @tonight)

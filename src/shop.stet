@@ -154,6 +154,17 @@ pub fn Shop.fitting(self, person: Person) -> Outfit {
 // for the same slot.
 pub fn Shop.reserve(edit self, person: Person, party: Party, at: Size) {
   require at < @pieces.size
+  claim @pieces.size == (old @pieces).size and @pieces[at].is_reserved(person, party)
+
+  // Nothing moves, and no other promise is made.
+  claim every other, piece in old @pieces {
+    now = @pieces[other]
+    now.garment == piece.garment
+      and now.place == piece.place
+      and every booked, customer in now.reserved {
+        (other == at and booked == party) or piece.is_reserved(customer, booked)
+      }
+  }
 
   slot = @pieces[at].garment.kind.slot
   displaced = @pieces.find_where(
