@@ -102,6 +102,12 @@ fn Game.obey(edit self, command: Command) -> Page {
   // Only a party sends a piece out, and only a party or a rush touches one that's away.
   claim command is :party(_) | :rush(_) or nothing_comes_or_goes(old @season.shop, @season.shop)
 
+  // Only these commands touch a reservation.
+  claim command is :party(_) | :reserve(_, _, _) | :release(_, _, _) | :buy_ahead(_, _, _)
+    or every at, piece in old @season.shop.pieces {
+      @season.shop.pieces[at].reserved == piece.reserved
+    }
+
   var draft = copy self
   page = draft.carry_out(command)
   self = draft
