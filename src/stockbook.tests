@@ -350,3 +350,34 @@ test "the stock book's seasons reach each kind of reservation" {
   expect accepted.any(order => order is :release(_, [_, ..]))
   expect accepted.any(order => order is :buy_ahead(_, _, _))
 }
+
+// Random orders seldom leave the till this empty.
+test "Saturday's forecast comes true even if Friday's reservation lapses" {
+  var lapses = 0
+  for seed in 0..30 {
+    var game = Game.new(seed)
+    for _ in 0..2 { _ = game.respond("party anyway") }
+    season = game.season
+    late = season.customers_at(:seance).first_where(guest => guest.person.tardy) else continue
+    prompt = season.customers_at(:opera).first_where(guest => not guest.person.tardy) else continue
+    friday = Booking { customer: prompt.person, party: :opera }
+    saturday = Booking { customer: season.customers_at(:garden)[0].person, party: :garden }
+
+    numbers: List<Int> = [1, 6, 9, 12, 16]
+    orders: List<Order> = [
+      :reserve(friday, numbers),
+      :reserve(saturday, numbers),
+      :dress(late.person, numbers),
+    ]
+    for order in orders { _ = game.respond(order.line()) }
+    for _ in 0..5 { _ = game.respond("buy gold cape") }
+    for booking in [friday, saturday] { check_forecasts(game, booking) }
+
+    _ = game.respond("party anyway")
+    pieces = game.season.shop.pieces
+    expect pieces.count(piece => piece.reserved.has(:garden)) == 5
+    lapses += pieces.count(piece => piece.place is :laundry(_))
+  }
+
+  expect lapses > 0
+}

@@ -24,3 +24,11 @@ test "$(grep -c '.\{80\}' out)" = 0
 test "$(grep -c "That isn't a command" out)" = 2
 expect_text "There's no piece 9223372036854775807."
 expect_text 'You put up the shutters.'
+
+# A reservation of 10 MB is kept, and rushed on its day.
+{
+  printf 'reserve hugo friday'
+  awk 'BEGIN { for (i = 0; i < 5000000; i++) printf " 2" }'
+  printf '\ndress ada 2\nparty anyway\n'
+} | "$PROGRAM" --seed 3 > out
+expect_text 'Piece 2 was rushed for Mayor Hugo.'
