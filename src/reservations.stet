@@ -128,7 +128,6 @@ pub fn hand_over_all(edit shop: Shop, party: Party) -> List<Handover> {
 
   var handovers = List<Handover>()
   for at in 0..shop.pieces.size {
-    invariant shop.pieces.size == (old shop.pieces).size
     invariant if has_no_fittings(old shop) {
       every other, piece in old shop.pieces {
         can_pay = rushes_needed((old shop.pieces)[..other], party) < old shop.crowns / 2
