@@ -25,6 +25,7 @@ pub type Game { pub readonly season: Season, latest_column: Page? = none, has_qu
   }
   // A reserved piece is back from every earlier wearer by its day.
   claim @season.can_keep_promises()
+  // The forecast relies on this.
   claim every piece in @season.shop.pieces {
     reservations.fits_calendar(piece.place, @season.tonight)
   }
@@ -247,6 +248,7 @@ fn Game.undress(edit self, person: Person, numbers: [Int]) -> Page {
 
 fn Game.reserve(edit self, guest: Guest, numbers: [Int]) -> Page {
   proved require @season.serves_later(guest.person, guest.party)
+  claim nothing_comes_or_goes(old @season.shop, @season.shop)
 
   var chosen = Map<Slot, Int>(), taken = List<(Int, Person)>()
   for number in numbers {
@@ -271,6 +273,8 @@ fn Game.reserve(edit self, guest: Guest, numbers: [Int]) -> Page {
 }
 
 fn Game.release(edit self, guest: Guest, numbers: [Int]) -> Page {
+  claim nothing_comes_or_goes(old @season.shop, @season.shop)
+
   named = Set.of(numbers.map(number => @position(number)))
   for at in named {
     if not @season.shop.pieces[at].is_reserved(guest.person, guest.party) {
@@ -399,6 +403,14 @@ fn Game.hold_party(edit self, is_forced: Bool) -> Page {
 
   spec morning = @season.shop.pieces
   handovers = hand_over_all(edit @season.shop, @season.tonight)
+
+  // Only reservations have been fitted, and those were for tonight's customers.
+  prove every at, piece in @season.shop.pieces {
+    if piece.place is :fitted(customer) {
+      (old @season.shop.pieces)[at].is_reserved(customer, @season.tonight)
+    }
+  }
+
   prove every at, was in old @season.shop.pieces {
     now = @season.shop.pieces[at]
     reservations.bears_out_forecasts(was, morning[at].place, now, party, @season.tonight)

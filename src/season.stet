@@ -132,6 +132,11 @@ pub spec fn Season.can_keep_promises(self) -> Bool {
 // Fits a piece for tonight, unless it would then be back too late for a reservation.
 pub fn Season.fit(edit self, person: Person, at: Size) {
   claim if (old self).can_keep_promises() { @can_keep_promises() }
+  claim @shop.pieces.size == (old @shop.pieces).size
+  claim every other, piece in old @shop.pieces {
+    now = @shop.pieces[other]
+    if piece.place.is_in_shop() { now.place.is_in_shop() } else { identical(now, piece) }
+  }
 
   check_promises(at, Piece { ..@shop.pieces[at], place: :fitted(person) }, @tonight)
   @shop.fit(person, at)
