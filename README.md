@@ -39,11 +39,21 @@ Nothing is saved, but the same seed and commands always replay the same season.
 - **Renting.** A party sends out every piece worn and no other, due back the next day, or in three
   from a tardy customer. It comes back on that day, and spends two more in the laundry. No command
   gets it back sooner, and it can't be fitted until it's clean. No command but `party` and `rush`
-  sends a piece out or touches one that's away. A rush that's accepted cleans just the pieces that
-  it names, at two crowns each.
+  sends a piece out, or moves or alters one that's away. A rush that's accepted cleans just the
+  pieces that it names, at two crowns each.
 - **Fitting.** Only tonight's customers are fitted, and a `dress` that's accepted fits every piece
   that it names. That `dress`, `rush` and the other orders are accepted when they should be is only
   tested.
+- **Reserving.** A piece is promised to at most one customer at each party, who is a customer of a
+  later party this week and has no other piece reserved in that slot. It's back from every earlier
+  wearer by its day. Fitting, altering and rushing it leave its reservations alone. That `reserve`,
+  `release` and `buy` promise or cancel just what was asked, and that reserving is free, are only
+  tested.
+- **The forecast is true.** An earlier party changes neither a reservation nor its forecast. On its
+  day, a "ready" piece is on the rack and is fitted free, and one that "needs a rush" is in the
+  laundry. Once the takings are in, those are rushed at two crowns each and fitted, lowest number
+  first, while the till can pay. The rest stay in the laundry, and those reservations lapse. What
+  the player is told of forecasts, refusals, rushes and lapses is only tested.
 - **Recognition.** A customer's outfit is exactly the pieces fitted to them, and is remembered as it
   was worn. A disguise's signs are the pieces worn that belong to it, and one more if three pieces
   have its color. An outfit is taken for a whole disguise exactly when it has three signs of that
@@ -69,9 +79,9 @@ Nothing is saved, but the same seed and commands always replay the same season.
   twin has a twin too, and the column praises neither. That it names both is only tested.
 - **Money and renown.** The till never goes below zero, and a refused command changes nothing. A
   party adds just what its receipts say: each customer's share of their fee, their verdict's renown,
-  and two or one more for the column's best or second look. The season ends with its last party, and
-  no sooner. What each verdict is worth in renown, and what buying, altering and gossip cost, are
-  only tested.
+  and two or one more for the column's best or second look. Then only the next party's rushes are
+  paid for. The season ends with its last party, and no sooner. What each verdict is worth in
+  renown, and what buying, altering and gossip cost, are only tested.
 
 What's said of `dress`, `rush` and `party` is proved of the method that carries each out. Parsing a
 line, handing it to that method and printing the page that it returns are only tested. The proofs
@@ -83,14 +93,14 @@ Each module has example tests, which are all that check the parsing of commands,
 other screens and the rest of Grimsby's outfits. Four files play whole seasons:
 - src/referee.tests scores them from the handbook's words, and compares style, praise, verdicts,
   pay, renown, fashion and extra customers.
-- src/stockbook.tests follows random orders in a plain stock book, and compares every piece and the
-  till after each.
+- src/stockbook.tests follows random orders in a plain stock book, and compares every piece, its
+  reservations and the till after each. It also plays the printed forecasts out to their day.
 - src/audit.tests checks renting and wearing against its own records, and everyone's memories
   against the rooms that they were in and the columns as they were printed.
 - In src/balance.tests, a careful robot meets the lease in four set seasons, and a careless one
   doesn't. Nothing checks that every season can be won.
 
 ## The code
-src/season.stet holds the state, over the rules in garments, disguises, shop, memory, wishes,
-judging and receipts. src/game.stet carries out commands, and src/column.stet, mirror, screens and
-handbook write the text. Only src/main.stet reads or prints.
+src/season.stet holds the state, over the rules in garments, disguises, shop, reservations, memory,
+wishes, judging and receipts. src/game.stet carries out commands, and src/column.stet, mirror,
+screens and handbook write the text. Only src/main.stet reads or prints.
