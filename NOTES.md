@@ -1,7 +1,11 @@
 # Notes
 
 ## Open questions
-None.
+- Should a suggestion work on a customer who has never heard of the look? The ticket doesn't list
+  that among its refusals, but SPEC.md says that customers copy only outfits they saw or read about
+  (rule 3). So it's refused, free, if the customer missed that party and never reads the column, as
+  with `suggest basil cora` in week 2 of season 3. To allow it, SPEC.md would have to count being
+  told by the shopkeeper.
 
 ## Rules that must always hold
 1. A piece isn't rented again until it has been returned and cleaned.
@@ -16,11 +20,22 @@ None.
 8. The forecast is true. If the player changes nothing, a "ready" piece is fitted free on its day,
    and one that "needs a rush" is fitted for two crowns if the till can pay.
 9. No reservation gets a piece worn before it's returned and cleaned, or overdraws the till.
+10. A suggestion changes one customer's request for tonight, and takes exactly two crowns. It
+    changes no other request, and moves no piece.
+11. A season with no suggestions plays and scores as it did before there were any, seed for seed.
 
 ## Other rules that a player would notice
 The game's `rules`, `disguises` and `catalog` pages give the figures. These are not on them.
-- A week's requests are made on its Monday, so they draw only on earlier weeks. A look is copied
-  only in the week after it was worn, and nobody asks to copy their own.
+- A week's requests are made on its Monday, so they draw only on earlier weeks, and after that only
+  a suggestion changes one. A look is copied only in the week after it was worn, and nobody asks to
+  copy their own.
+- `suggest` lists each wearer's latest praised look of last week, from either shop. Earlier parties
+  come first, and an evening's best look before its second.
+- Only that latest look can be suggested, even to a customer who knows just an earlier one.
+- A suggestion is refused if the customer is already asking for that wearer's look from that party.
+  The same outfit at another party counts as another look.
+- A suggestion leaves the customer's fitting and all reservations as they were. Another can replace
+  it, at the same price, but there's no taking one back.
 - A guest remembers every outfit in the room, for the whole season. A reader who wasn't there learns
   only the looks that the column praised, and not those that it mocked.
 - Only the column's readers ask for what's in fashion, though anyone earns style by wearing it.
