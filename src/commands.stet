@@ -3,7 +3,17 @@ import ./alterations { Alteration }
 import ./garments { Color, Garment, Kind, Trim }
 import ./town { Person, Weekday }
 
-pub type View = tonight | week | calendar | rack | catalog | disguises | column | rules | help
+pub type View =
+  | tonight
+  | week
+  | calendar
+  | rack
+  | catalog
+  | disguises
+  | suggest
+  | column
+  | rules
+  | help
 
 // Pieces are given by their numbers on the rack, which begin at 1.
 pub type Command =
@@ -44,6 +54,7 @@ pub table Usage | pattern: Str                      | purpose: Str {
   recut         | "recut NUMBER KIND"               | "turn it into a related piece"
   rush          | "rush NUMBER..."                  | "have pieces in the laundry cleaned at once"
   gossip        | "gossip"                          | "pay to see tonight's outfits from Grimsby's"
+  suggest       | "suggest"                         | "the looks that were praised last week"
   party         | "party [anyway]"                  | "send everyone off, and read the paper"
   column        | "column"                          | "the latest society column"
   rules         | "rules"                           | "how outfits are judged and paid for"

@@ -160,6 +160,7 @@ fn Game.show(self, view: View) -> Page {
     :tonight => screens.tonight(@season)
     :week => screens.week(@season)
     :rack => screens.rack(@season)
+    :suggest => screens.offers(@season)
     :column => @latest_column else Page.of("There's no column until after the first party.")
     :calendar => handbook.calendar()
     :catalog => handbook.catalog()

@@ -10,6 +10,7 @@ import ./receipts { Receipt, Verdict }
 import ./reservations { Handover, forecast }
 import ./season { Season, lease }
 import ./shop { Piece, Place, rush_price }
+import ./suggestions { on_offer }
 import ./town { Party, Person, weekday }
 
 pub fn tonight(season: Season) -> Page {
@@ -112,6 +113,22 @@ pub fn who(season: Season, person: Person) -> Page {
       {if first.source == :saw { "Was at" } else { "Read about" }} {party.title}:
       {sights.join(", ")}.
       """)
+  }
+
+  page
+}
+
+pub fn offers(season: Season) -> Page {
+  looks = on_offer(season.past, season.tonight)
+  if looks.is_empty() {
+    return Page.of("There's nothing to suggest: no look was praised last week.")
+  }
+
+  var page = Page.new()
+  page.heading("Last week's looks")
+  for offer in looks {
+    page.say("{offer.look.wearer.title}, at {offer.party.title}:")
+    page.say("{offer.look.outfit}", indent: 2)
   }
 
   page
