@@ -30,6 +30,7 @@ pub type Command =
   | alter(number: Int, Alteration)
   | rush(numbers: List<Int>)
   | gossip
+  | suggest(customer: Person, model: Person)
   | party(is_forced: Bool)
   | quit
 
@@ -54,7 +55,7 @@ pub table Usage | pattern: Str                      | purpose: Str {
   recut         | "recut NUMBER KIND"               | "turn it into a related piece"
   rush          | "rush NUMBER..."                  | "have pieces in the laundry cleaned at once"
   gossip        | "gossip"                          | "pay to see tonight's outfits from Grimsby's"
-  suggest       | "suggest"                         | "the looks that were praised last week"
+  suggest       | "suggest [NAME MODEL]"            | "list last week's praised looks, or urge one"
   party         | "party [anyway]"                  | "send everyone off, and read the paper"
   column        | "column"                          | "the latest society column"
   rules         | "rules"                           | "how outfits are judged and paid for"
@@ -88,6 +89,7 @@ pub fn parse(line: Str) -> Command? {
     (:recut, [piece, cut]) => :alter(number(piece), :recut(kind(cut)))
     (:rush, [_, ..]) => :rush(numbers(rest))
     (:gossip, []) => :gossip
+    (:suggest, [name, model]) => :suggest(person(name), person(model))
     (:party, []) => :party(false)
     (:party, ["anyway"]) => :party(true)
     (:quit, []) => :quit

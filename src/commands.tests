@@ -21,6 +21,7 @@ test "each form of command is read" {
   expect parse("trim 4 lace") == :alter(4, :trim(:lace))
   expect parse("recut 4 wings") == :alter(4, :recut(:wings))
   expect parse("rush 4 5") == :rush([4, 5])
+  expect parse("suggest kit ada") == :suggest(:kit, :ada)
   expect parse("party") == :party(false) and parse("party anyway") == :party(true)
 }
 

@@ -12,6 +12,7 @@ import ./reservations { Clash, hand_over_all, is_always_back }
 import ./screens
 import ./season { Season }
 import ./shop { Piece, Refusal, Shop }
+import ./suggestions { Rebuff }
 import ./town { Person, Weekday, weekday }
 
 pub type Game { pub readonly season: Season, latest_column: Page? = none, has_quit: Bool = false }
@@ -90,6 +91,7 @@ pub fn Game.respond(edit self, line: Str) -> Page? {
       Declined(declined) => declined.reason
       Refusal(refusal) => @explain(refusal)
       Clash(clash) => explain_clash(clash)
+      Rebuff(rebuff) => explain_rebuff(rebuff)
       Objection(:no_change) => "It's like that already."
       Objection(:unrelated(from, to)) => "There's no way to recut {from.name} into {to.name}."
     })
@@ -147,6 +149,7 @@ fn Game.carry_out(edit self, command: Command) -> Page {
       @season.buy_gossip()
       screens.tonight(@season)
     }
+    :suggest(person, model) => @suggest(person, model)
     :party(is_forced) => @hold_party(is_forced)
     :quit => {
       @has_quit = true
@@ -323,6 +326,13 @@ fn Game.rush(edit self, numbers: [Int]) -> Page {
   Page.of("Cleaned, and back on the rack. You have {crowns(@season.shop.crowns)}.")
 }
 
+fn Game.suggest(edit self, person: Person, model: Person) -> Page {
+  @season.suggest(@customer(person), model)
+  var page = Page.of("The sherry does its work. You have {crowns(@season.shop.crowns)}.")
+  page.append(mirror.reflection(@season, @customer(person)))
+  page
+}
+
 // Describes a piece that was just bought or altered, and the outfits that it's part of.
 fn Game.report_work(self, verb: Str, at: Size) -> Page {
   piece = @season.shop.pieces[at]
@@ -449,6 +459,18 @@ fn explain_clash(clash: Clash) -> Text {
     Piece {clash.at + 1} would be out with {clash.wearer.title} until {weekday(clash.due)}, too late
     for {clash.customer.title} on {weekday(clash.party.day)}. They can't both have it.
     """
+}
+
+fn explain_rebuff(rebuff: Rebuff) -> Text {
+  match rebuff {
+    :not_praised(model) => "{model.title} wasn't praised last week. `suggest` lists those who were."
+    :own_look(customer) => "That's {customer.title}'s own look."
+    :unheard_of(customer, offer) => """
+      {customer.title} neither saw nor read about {offer.look.wearer.title}'s look from
+      {offer.party.title}, and so can't copy it.
+      """
+    :already_wanted(customer) => "{customer.title} is already asking for that very look."
+  }
 }
 
 fn Game.locate(self, at: Size) -> Text {

@@ -8,6 +8,7 @@ import ./memory { Evening, Look }
 import ./receipts { Receipt, receipt, verdict }
 import ./reservations { check_promises, is_always_back }
 import ./shop { Piece, Place, Shop, days_kept, kept_schedule }
+import ./suggestions { persuade, sherry_price }
 import ./town { Party, Person }
 import ./wishes { is_informed }
 
@@ -122,6 +123,14 @@ pub spec fn Season.during_party(self, place: Place) -> Place {
 pub fn Season.buy_gossip(edit self) {
   if not @has_gossip { @shop.pay(gossip_price) }
   @has_gossip = true
+}
+
+// Has a customer ask for a copy of the model's look, in place of their own request.
+pub fn Season.suggest(edit self, customer: Guest, model: Person) {
+  at = @guests.find(customer) else panic("the customer is one of this week's guests")
+  wish = persuade(customer, model, @past)
+  @shop.pay(sherry_price)
+  @guests[at].wish = wish
 }
 
 // Whether each reserved piece is back from every earlier wearer by its day.

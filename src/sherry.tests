@@ -15,6 +15,12 @@ fn after_parties(count: Int) -> Game {
   game
 }
 
+fn Game.expect_refusal(edit self, line: Str, reason: Str) {
+  before = copy @season
+  expect @say(line) == reason
+  expect @season.shop == before.shop and @season.guests == before.guests
+}
+
 test "there's nothing to suggest in week 1" {
   var game = after_parties(each(0, 1))
   expect game.say("suggest").starts_with("There's nothing to suggest")
@@ -34,4 +40,102 @@ test "all through week 2, it's free to list the latest looks of those praised in
       tattered green ears, green whiskers, tattered green tail, green leotard
     """
   expect game.till() == 40
+}
+
+test "no suggestion can be made on the first night" {
+  var game = after_parties(0)
+  game.expect_refusal(
+    "suggest jasper cora",
+    "Cora the baker wasn't praised last week. `suggest` lists those who were.",
+  )
+}
+
+test "a suggested copy is worded, judged, reported and paid for like any other" {
+  var game = after_parties(2)
+  answer = game.say("suggest hugo cora")
+  expect answer == "The sherry does its work. You have 38 crowns. {game.say("mirror hugo")}"
+  expect answer.contains(
+    "I read about Cora the baker's look from the Lamplighters' Supper, and I must have it"
+  )
+  expect game.say("dress hugo 1 6 9 12 16").contains("Wish granted: 56% like it")
+
+  report = game.say("party anyway")
+  expect report.contains("Mayor Hugo owed a good deal to Cora the baker")
+  expect report.contains("Mayor Hugo is pleased 20 crowns") and game.till() == 58
+}
+
+test "a customer keeps their fitting, wants the latest look, and can be talked round again" {
+  var game = after_parties(2)
+  expect game.say("dress hugo 2 12 18").contains("pirate. Wish granted.")
+
+  answer = game.say("suggest hugo isolde")
+  expect answer.contains("Isolde's look from the Harbor Hop, and I must have it\": crimson tricorn")
+  expect answer.contains("Wearing: blue tricorn, black tailcoat, blue cutlass.")
+  expect answer.contains("WISH NOT MET: 42% like it")
+
+  expect game.say("suggest hugo edith")
+    .contains("Edith's look from the Harbor Hop, and I must have it\": tattered green ears")
+  expect game.till() == 36
+}
+
+test "a refused suggestion says why, and changes nothing" {
+  var game = after_parties(2)
+  (line, reason) = each(
+    ("suggest jasper edith", "Jasper the actor isn't one of tonight's customers."),
+    ("suggest nell edith", "Nell the florist isn't one of tonight's customers."),
+    (
+      "suggest hugo dorian",
+      "Dorian the poet wasn't praised last week. `suggest` lists those who were.",
+    ),
+    ("suggest lucius isolde", "Judge Lucius is already asking for that very look."),
+    ("suggest hugo", "Say it like this: suggest [NAME MODEL]"),
+    ("suggest hugo cora edith", "Say it like this: suggest [NAME MODEL]"),
+  )
+  game.expect_refusal(line, reason)
+}
+
+test "on Friday, a look has to be someone else's, and from last week" {
+  var game = after_parties(3)
+  game.expect_refusal("suggest isolde isolde", "That's Madame Isolde's own look.")
+  game.expect_refusal(
+    "suggest jasper felix",
+    "Felix the clerk wasn't praised last week. `suggest` lists those who were.",
+  )
+  expect game.say("suggest isolde edith").contains("I saw Dr. Edith's look from the Harbor Hop")
+  expect game.till() == 38
+}
+
+test "a suggestion leaves the customer's later request and reservations alone" {
+  var game = after_parties(3)
+  for line in ["reserve jasper saturday 5 15 16", "suggest jasper edith"] { _ = game.say(line) }
+  expect game.say("tonight").contains(
+    "Jasper the actor (pays 13, likes violet) \"I read about Dr. Edith's look from the Harbor Hop"
+  )
+
+  week = game.say("week")
+  expect week.contains(game.say("mirror jasper saturday"))
+  expect game.say("mirror jasper saturday").contains("I mean to go as a fairy.")
+  expect week.contains("fairy. Wish granted.") and week.count(": ready.") == 3
+}
+
+test "one crown won't pay for the sherry" {
+  var game = after_parties(2)
+  for kind in ["gown", "gown", "cape", "leotard"] { _ = game.say("buy gold {kind}") }
+  game.expect_refusal("suggest hugo cora", "You can't afford that with 1 crown.")
+  expect game.say("mirror hugo").contains("I mean to go as a pirate.")
+}
+
+test "the last two crowns will" {
+  var game = after_parties(2)
+  for kind in ["gown", "tailcoat", "cape", "leotard"] { _ = game.say("buy gold {kind}") }
+  expect game.say("suggest hugo cora").starts_with("The sherry does its work. You have 0 crowns.")
+}
+
+// Neither Basil nor Nell reads the column, and Nell was at the Harbor Hop but not the Supper.
+test "nobody is talked into a look that they neither saw nor read about" {
+  var tuesday = after_parties(2), friday = after_parties(3)
+  unknown = "neither saw nor read about Cora the baker's look from the Lamplighters' Supper"
+  tuesday.expect_refusal("suggest basil cora", "Colonel Basil {unknown}, and so can't copy it.")
+  friday.expect_refusal("suggest nell cora", "Nell the florist {unknown}, and so can't copy it.")
+  expect friday.say("suggest nell edith").contains("I saw Dr. Edith's look from the Harbor Hop")
 }
