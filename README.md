@@ -33,6 +33,15 @@ Each reserved piece is forecast as "ready" or "needs a rush", and a command that
 still out on its day is refused. On the day, reservations become fittings, and those in the laundry
 are rushed while the till can pay.
 
+From week 2, you can talk one of tonight's customers into a look that the column praised last week:
+
+    suggest
+    suggest hugo cora
+
+The first lists the looks on offer. The second costs two crowns, for a glass of sherry, and Hugo
+then wants a copy of Cora's look in place of what he came in for. It only works on a customer who
+saw the look or read about it, which `who` shows.
+
 Nothing is saved, but the same seed and commands always replay the same season.
 
 ## What's proved

@@ -8,6 +8,7 @@ import ./page { Page, crowns, in_prose, signed }
 import ./receipts { Verdict, delight_threshold }
 import ./season { gossip_price, lease, renown_for_extra_custom }
 import ./shop { laundry_days, rush_price }
+import ./suggestions { sherry_price }
 import ./town { Party, Person, weekday }
 import ./wishes { copy_threshold }
 
@@ -66,6 +67,7 @@ pub fn catalog() -> Page {
   page.say(
     "Rush ({rush_price}) cleans a piece at once. Gossip costs {gossip_price} for each party."
   )
+  page.say("Sherry ({sherry_price}) is poured each time that you `suggest` a look to a customer.")
   page
 }
 
@@ -128,6 +130,12 @@ pub fn rules() -> Page {
     about them. What it praises most becomes the fashion, though nothing lasts two weeks.
     """)
   page.gap()
+  page.say("""
+    SUGGESTIONS. For {crowns(sherry_price)}, `suggest NAME MODEL` has one of tonight's customers
+    drop their request, and ask for a copy of the model's latest praised look of last week. It has
+    to be someone else's, and one that they saw or read about. `suggest` alone lists the looks.
+    """)
+  page.gap()
   page.say(
     "PAY. A customer who gets their wish is pleased, or with {delight_threshold} style, delighted."
   )
@@ -158,4 +166,10 @@ test "the handbook takes its figures from the rules" {
   expect rules().lines.join(" ").contains("rushed for 2 crowns each, lowest number first")
   expect "{help()}".contains("reserve NAME DAY NUMBER...")
   expect "{calendar()}".contains("Week 4  Sat  the Grand Masquerade")
+}
+
+test "the handbook mentions suggestions, and their price" {
+  expect "{help()}".contains("suggest [NAME MODEL]")
+  expect "{rules()}".contains("For 2 crowns, `suggest NAME MODEL`")
+  expect "{catalog()}".contains("Sherry (2) is poured each time that you `suggest`")
 }

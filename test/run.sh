@@ -8,7 +8,8 @@ expect_text() {
 
 # A whole season, with every page read before each party, fits an 80-column terminal.
 for party in 1 2 3 4 5 6 7 8 9 10 11; do
-  printf '%s\n' help rules calendar catalog disguises rack week gossip 'who ada' 'party anyway'
+  printf '%s\n' help rules calendar catalog disguises rack week gossip suggest 'who ada' \
+    'party anyway'
 done | "$PROGRAM" --seed 1 > out
 expect_text 'The season is over'
 test "$(grep -c '^== The Lorgnette' out)" = 11
@@ -32,3 +33,14 @@ expect_text 'You put up the shutters.'
   printf '\ndress ada 2\nparty anyway\n'
 } | "$PROGRAM" --seed 3 > out
 expect_text 'Piece 2 was rushed for Mayor Hugo.'
+
+# A suggestion that's padded to 10 MB is taken, and one with millions of models isn't.
+{
+  printf 'party anyway\nparty anyway\nsuggest hugo'
+  awk 'BEGIN { for (i = 0; i < 2000000; i++) printf " cora" }'
+  printf '\nsuggest hugo'
+  head -c 10000000 /dev/zero | tr '\0' ' '
+  printf 'cora\n'
+} | "$PROGRAM" --seed 3 > out
+expect_text 'Say it like this: suggest [NAME MODEL]'
+expect_text 'The sherry does its work. You have 38 crowns.'
