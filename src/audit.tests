@@ -3,7 +3,8 @@
 import random { Rng }
 import ./game { Game }
 import ./garments { Color, Garment, Kind, Outfit, Trim }
-import ./helpers { paragraphs }
+import ./guests { Guest }
+import ./helpers { flat, paragraphs }
 import ./memory { Look, Memory, memories }
 import ./page { Page }
 import ./season { Season }
@@ -13,6 +14,7 @@ type Ledger {
   back_on: Map<Int, Int> = Map(),  // the day on which each rented piece is returned
   rushed: Set<Int> = Set(),
   known: Set<(Person, Memory)> = Set(),
+  printed: List<(Party, Look)> = [],  // the praised looks, in the order of their notices
   rentals: Int = 0,
 }
 
@@ -71,6 +73,12 @@ fn Ledger.check_evening(edit self, before: Season, after: Season, column: Page) 
     }
   }
 
+  for item in paragraphs(column) {
+    for look in evening.looks {
+      if describes(Page.of(item), look) { @printed.push((before.tonight, look)) }
+    }
+  }
+
   expect @known
     == Set.of(Person.all.flat_map(person => memories(person, after.past).map(one => (person, one))))
   for guest in after.guests {
@@ -85,11 +93,76 @@ fn describes(column: Page, look: Look) -> Bool {
   })
 }
 
-test "no run of commands breaks the rules" {
-  seed = each(0..40)
-  var game = Game.new(seed), ledger = Ledger {}, rng = random.new(seed)
+type Pitch = taken | no_customer | not_praised | own_look | unheard_of | already_wanted | too_dear
+
+fn Ledger.latest_praise(self, model: Person, tonight: Party) -> (Party, Look)? {
+  @printed.last_where(
+    ((party, look)) => party.week() + 1 == tonight.week() and look.wearer == model
+  )
+}
+
+// `suggest` lists what last week's columns printed, less the looks whose wearers had later praise.
+fn Ledger.check_offers(self, edit game: Game) {
+  entries = @printed
+    .filter(notice => @latest_praise(notice.1.wearer, game.season.tonight) == notice)
+    .map(((party, look)) => "{look.wearer.title}, at {party.title}: {look.outfit}")
+  page = flat(game.respond("suggest") else panic("the line isn't blank"))
+  if entries.is_empty() {
+    expect page.starts_with("There's nothing to suggest")
+  } else {
+    expect page.ends_with("= {entries.join(" ")}")
+  }
+}
+
+// Makes the change that the ticket calls for in `guests`, or says why there's none.
+fn Ledger.pitch(
+  self,
+  season: Season,
+  name: Person,
+  model: Person,
+  edit guests: List<Guest>,
+) -> Pitch {
+  at = guests.find_where(
+    one => one.person == name and one.party == season.tonight and one.is_customer()
+  ) else return :no_customer
+  (party, look) = @latest_praise(model, season.tonight) else return :not_praised
+  if name == model { return :own_look }
+  seen = Memory { look, party, source: :saw }
+  memory = if @known.has((name, seen)) { seen } else { Memory { look, party, source: :read } }
+  if not @known.has((name, memory)) { return :unheard_of }
+  if guests[at].wish == :imitate(memory) { return :already_wanted }
+  if season.shop.crowns < 2 { return :too_dear }
+  guests[at].wish = :imitate(memory)
+  :taken
+}
+
+// Most suggestions name a customer and someone who was praised lately, so that many are taken.
+fn Ledger.check_suggestion(self, edit game: Game, edit rng: Rng) -> Pitch {
+  before = copy game.season
+  customers = before.customers_at(before.tonight).map(guest => guest.person)
+  stars = @printed.last_items(8).map(notice => notice.1.wearer)
+  name = pick(customers + [pick(Person.all, edit rng)], edit rng)
+  model = pick(stars + [pick(Person.all, edit rng)], edit rng)
+
+  var guests = copy before.guests
+  outcome = @pitch(before, name, model, edit guests)
+  page = game.respond("suggest {name.name} {model.name}") else panic("the line isn't blank")
+  expect page.lines.all(row => row.size < 80)
+  expect game.season.guests == guests and game.season.shop.pieces == before.shop.pieces
+  expect game.season.shop.crowns == before.shop.crowns - if outcome == :taken { 2 } else { 0 }
+  outcome
+}
+
+// Returns how each suggestion went.
+fn audited_season(seed: Int, suggests: Bool = false) -> List<Pitch> {
+  var game = Game.new(seed), ledger = Ledger {}, rng = random.new(seed), pitches = List<Pitch>()
   for _ in Party.all {
+    ledger.check_offers(edit game)
     for _ in 0..60 {
+      if suggests and rng.below(6) == 0 {
+        pitches.push(ledger.check_suggestion(edit game, edit rng))
+      }
+
       line = random_line(game.season, edit rng)
       till = game.season.shop.crowns
       page = game.respond(line) else panic("the line isn't blank")
@@ -108,4 +181,13 @@ test "no run of commands breaks the rules" {
   }
 
   expect game.is_finished() and ledger.rentals > 2 * game.season.shop.pieces.size
+  pitches
+}
+
+test "no run of commands breaks the rules" { _ = audited_season(each(0..40)) }
+
+test "suggestions agree with the printed columns, and are taken or refused in every way" {
+  set_time_limit(120s)
+  pitches = List.filled_by(20, seed => audited_season(seed, suggests: true)).flat_map(all => all)
+  expect Pitch.all.all(outcome => pitches.count(pitch => pitch == outcome) >= 20)
 }
