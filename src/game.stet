@@ -12,7 +12,7 @@ import ./reservations { Clash, hand_over_all, is_always_back }
 import ./screens
 import ./season { Season }
 import ./shop { Piece, Refusal, Shop }
-import ./suggestions { Rebuff }
+import ./suggestions { Rebuff, is_latest_praise }
 import ./town { Person, Weekday, weekday }
 
 pub type Game { pub readonly season: Season, latest_column: Page? = none, has_quit: Bool = false }
@@ -110,6 +110,11 @@ fn Game.obey(edit self, command: Command) -> Page {
     or every at, piece in old @season.shop.pieces {
       @season.shop.pieces[at].reserved == piece.reserved
     }
+
+  // Only a suggestion, or the party that ends a week, changes what anyone asks for.
+  claim command is :suggest(_, _)
+    or @season.tonight.week() != (old @season.tonight).week()
+    or @season.guests == old @season.guests
 
   var draft = copy self
   page = draft.carry_out(command)
@@ -327,6 +332,28 @@ fn Game.rush(edit self, numbers: [Int]) -> Page {
 }
 
 fn Game.suggest(edit self, person: Person, model: Person) -> Page {
+  // It takes two crowns, and no piece is moved, altered, reserved or released.
+  claim if succeeds { @season.shop.crowns == old @season.shop.crowns - 2 }
+  claim identical(@season.shop.pieces, old @season.shop.pieces)
+
+  // One of tonight's customers now wants the model's latest look, and no other request changes.
+  claim if succeeds { (old @season).serves_tonight(person) }
+  claim @season.guests.size == (old @season.guests).size
+  claim if succeeds {
+    every at, was in old @season.guests {
+      now = @season.guests[at]
+      if was.person == person and was.party == @season.tonight {
+        now == Guest { ..was, wish: now.wish }
+          and now.wish != was.wish
+          and now.wish is :imitate(memory)
+          and memory.look.wearer == model
+          and is_latest_praise(memory.look, memory.party, was.party.week() - 1, @season.past)
+      } else {
+        now == was
+      }
+    }
+  }
+
   @season.suggest(@customer(person), model)
   var page = Page.of("The sherry does its work. You have {crowns(@season.shop.crowns)}.")
   page.append(mirror.reflection(@season, @customer(person)))

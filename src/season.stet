@@ -127,6 +127,9 @@ pub fn Season.buy_gossip(edit self) {
 
 // Has a customer ask for a copy of the model's look, in place of their own request.
 pub fn Season.suggest(edit self, customer: Guest, model: Person) {
+  // Only the shop and the guests change. No dice are thrown, so later weeks draw the same numbers.
+  claim identical(self, Season { ..old self, shop: @shop, guests: @guests })
+
   at = @guests.find(customer) else panic("the customer is one of this week's guests")
   wish = persuade(customer, model, @past)
   @shop.pay(sherry_price)
