@@ -73,6 +73,12 @@ Nothing is saved, but the same seed and commands always replay the same season.
   the week before, which the column praised or their idol wore. Grimsby's copy has the model's
   pieces, each in its own color or the wearer's favorite. That people do copy, and how often, is
   only tested.
+- **Suggesting.** A suggestion that's accepted takes exactly two crowns, and changes one request,
+  that of the named customer for tonight. They then want the model's latest praised look of last
+  week, which they saw or read about, and which is neither their own nor what they wanted already.
+  No piece or reservation changes. Within a week, no other command changes a request. The looks on
+  offer are those latest ones, one for each wearer who was praised. Their order, and that a
+  suggestion is accepted when it should be, are only tested.
 - **The column** praises the two most stylish looks that have five style and no twin, or as many as
   there are. A tie goes to the higher fee, and nobody takes both places. Those are the looks that
   readers remember, and each has a notice on the party's page that gives its wearer and its outfit.
@@ -92,10 +98,10 @@ Nothing is saved, but the same seed and commands always replay the same season.
   paid for. The season ends with its last party, and no sooner. What each verdict is worth in
   renown, and what buying, altering and gossip cost, are only tested.
 
-What's said of `dress`, `rush` and `party` is proved of the method that carries each out. Parsing a
-line, handing it to that method and printing the page that it returns are only tested. The proofs
-take the tables of people, parties and disguises as given, and say nothing of a call that panics.
-Indexes and arithmetic that aren't proved safe are checked at run time.
+What's said of `dress`, `rush`, `suggest` and `party` is proved of the method that carries each out.
+Parsing a line, handing it to that method and printing the page that it returns are only tested. The
+proofs take the tables of people, parties and disguises as given, and say nothing of a call that
+panics. Indexes and arithmetic that aren't proved safe are checked at run time.
 
 ## What's only tested
 Each module has example tests, which are all that check the parsing of commands, the mirror, the
@@ -105,11 +111,12 @@ other screens and the rest of Grimsby's outfits. Four files play whole seasons:
 - src/stockbook.tests follows random orders in a plain stock book, and compares every piece, its
   reservations and the till after each. It also plays the printed forecasts out to their day.
 - src/audit.tests checks renting and wearing against its own records, and everyone's memories
-  against the rooms that they were in and the columns as they were printed.
+  against the rooms that they were in and the columns as they were printed. From those records it
+  also works out the looks on offer, and what each random suggestion should do.
 - In src/balance.tests, a careful robot meets the lease in four set seasons, and a careless one
   doesn't. Nothing checks that every season can be won.
 
 ## The code
 src/season.stet holds the state, over the rules in garments, disguises, shop, reservations, memory,
-wishes, judging and receipts. src/game.stet carries out commands, and src/column.stet, mirror,
-screens and handbook write the text. Only src/main.stet reads or prints.
+wishes, suggestions, judging and receipts. src/game.stet carries out commands, and src/column.stet,
+mirror, screens and handbook write the text. Only src/main.stet reads or prints.
