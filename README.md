@@ -22,7 +22,8 @@ with two customers who both want to be a magician, and this gets them through th
 Each fitting shows what the town will take the outfit for. After the party, Mrs. Magpie's column
 gives Lady Ada a nod, and next week some of those who saw or read about her will want the same.
 
-`week` shows who is coming later in the week, and you can reserve pieces for them ahead:
+`week` shows who is coming later in the week, and you can reserve pieces for them ahead. On that
+same Tuesday, before the party:
 
     reserve hugo friday 2 12 18
     buy blue eyepatch for hugo friday
@@ -45,63 +46,65 @@ saw the look or read about it, which `who` shows.
 Nothing is saved, but the same seed and commands always replay the same season.
 
 ## What's proved
-- **Renting.** A party sends out every piece worn and no other, due back the next day, or in three
-  from a tardy customer. It comes back on that day, and spends two more in the laundry. No command
-  gets it back sooner, and it can't be fitted until it's clean. No command but `party` and `rush`
-  sends a piece out, or moves or alters one that's away. A rush that's accepted cleans just the
-  pieces that it names, at two crowns each.
-- **Fitting.** Only tonight's customers are fitted, and a `dress` that's accepted fits every piece
-  that it names. That `dress`, `rush` and the other orders are accepted when they should be is only
-  tested.
-- **Reserving.** A piece is promised to at most one customer at each party, who is a customer of a
-  later party this week and has no other piece reserved in that slot. It's back from every earlier
-  wearer by its day. Fitting, altering and rushing it leave its reservations alone. That `reserve`,
-  `release` and `buy` promise or cancel just what was asked, and that reserving is free, are only
-  tested.
+- **Renting.** A party sends out every piece worn, and no other. A piece comes back the next day, or
+  in three from a tardy customer, and no command brings it back sooner. It then spends two days in
+  the laundry, and can't be fitted until it's clean. Only `party` and `rush` can move or alter a
+  piece that's out or in the laundry. A rush cleans just the pieces that it names, at two crowns
+  each.
+- **Fitting.** Only tonight's customers are fitted, and `dress` fits every piece that it names.
+- **Reserving.** Pieces are reserved only for the customers of this week's later parties. At one
+  party, a piece has at most one customer, and a customer at most one piece for each slot. A
+  reserved piece is back from every earlier wearer by its day. Fitting, altering or rushing it
+  leaves its reservations alone. It's only tested that reserving is free, and that `reserve`,
+  `release` and `buy` promise or cancel just what was asked.
 - **The forecast is true.** An earlier party changes neither a reservation nor its forecast. On its
-  day, a "ready" piece is on the rack and is fitted free, and one that "needs a rush" is in the
-  laundry. Once the takings are in, those are rushed at two crowns each and fitted, lowest number
-  first, while the till can pay. The rest stay in the laundry, and those reservations lapse. What
-  the player is told of forecasts, refusals, rushes and lapses is only tested.
-- **Recognition.** A customer's outfit is exactly the pieces fitted to them, and is remembered as it
-  was worn. A disguise's signs are the pieces worn that belong to it, and one more if three pieces
-  have its color. An outfit is taken for a whole disguise exactly when it has three signs of that
-  one and fewer of any other, and only that grants a request for the disguise. It's half of one only
-  if no disguise has more than its two signs. Granting the other kinds of request is only tested.
-- **Copying.** People remember all that they saw, and readers who weren't there all that was
-  praised, and nobody remembers or asks to copy anything else. A copy is of someone else's look from
-  the week before, which the column praised or their idol wore. Grimsby's copy has the model's
-  pieces, each in its own color or the wearer's favorite. That people do copy, and how often, is
-  only tested.
-- **Suggesting.** A suggestion that's accepted takes exactly two crowns, and changes one request,
-  that of the named customer for tonight. They then want the model's latest praised look of last
-  week, which they saw or read about, and which is neither their own nor what they wanted already.
-  No piece or reservation changes. Within a week, no other command changes a request. The looks on
-  offer are those latest ones, one for each wearer who was praised. Their order, and that a
-  suggestion is accepted when it should be, are only tested.
-- **The column** praises the two most stylish looks that have five style and no twin, or as many as
-  there are. A tie goes to the higher fee, and nobody takes both places. Those are the looks that
-  readers remember, and each has a notice on the party's page that gives its wearer and its outfit.
-  Counting style, spelling out an outfit, wrapping the lines, whom it mocks and that no other look
-  is given piece by piece are only tested.
-- **Fashion** changes only with the week, and follows from the week just ended alone. Nothing comes
-  in unless it was praised that week, and nothing lasts two. Only readers ask for a color or a trim,
-  and only for the one in fashion. Counting the votes, ties, and that readers do follow the fashion
-  are only tested.
+  day, a "ready" piece is fitted free. Those that need a rush are rushed and fitted once the
+  previous party's takings are in, at two crowns each and lowest number first. If the till runs out,
+  the rest stay in the laundry, and those reservations lapse.
+- **Recognition.** A customer wears exactly the pieces fitted to them, and is remembered that way.
+  Each piece that belongs to a disguise is one sign of it, and three pieces in its color are one
+  more. A whole disguise takes at least three signs, and more than any other disguise has. Only that
+  grants a request for the disguise. Half a disguise is two signs, where no other has more. Granting
+  the other kinds of request is only tested.
+- **Copying.** People remember every look that they saw, and readers of the column also remember
+  every look that it praised. Nobody remembers or asks to copy any other. A copy is of someone
+  else's look from the week before, which the column praised or the copier's idol wore. A copy from
+  Grimsby's has the same pieces, each in its original color or the wearer's favorite. That people do
+  copy, and how often, is only tested.
+- **Suggesting.** The looks on offer are last week's praised ones, the latest for each wearer. Their
+  order is only tested. A suggestion takes exactly two crowns, and the named customer then wants
+  that look tonight. It's always one that they saw or read about, and never their own or the one
+  that they wanted already. No other request, piece or reservation changes. Within a week, nothing
+  but a suggestion changes a request.
+- **The column** praises the two most stylish looks that have at least five style and no twin, or as
+  many as there are. A tie goes to the wearer with the higher fee, and nobody takes both places.
+  Each praised look is printed with its wearer and its outfit. Counting style, spelling out the
+  outfit, whom the column mocks, and that it gives no other look piece by piece are only tested.
+- **Fashion.** A party changes the fashion only at the end of a week, and goes by that week alone.
+  Nothing comes in unless it was praised that week, and nothing lasts two weeks. Only readers ask
+  for a color or a trim, and only for the one in fashion. Counting the votes, breaking ties, and
+  that readers do follow the fashion are only tested.
 - **Resemblance** is the same in both directions, and an exact copy is always a twin. The
   percentages in between, and the 70% that makes twins, are only tested.
-- **Twins.** A customer's receipt says "mortified" exactly when they had a twin in the room. That
-  twin has a twin too, and the column praises neither. That it names both is only tested.
-- **Money and renown.** The till never goes below zero, and a refused command changes nothing. A
-  party adds just what its receipts say: each customer's share of their fee, their verdict's renown,
-  and two or one more for the column's best or second look. Then only the next party's rushes are
-  paid for. The season ends with its last party, and no sooner. What each verdict is worth in
-  renown, and what buying, altering and gossip cost, are only tested.
+- **Twins.** A customer is mortified exactly when they have a twin in the room. If you're my twin
+  then I'm yours, and the column praises neither of us.
+- **Money and renown.** The till never goes below zero, only a party adds to it, and a refused
+  command changes nothing. At a party, each customer's verdict decides how much of their fee they
+  pay, and the renown that you get. You get two more renown for the column's best look, and one for
+  its second. Nothing else is added, and only the next party's rushes are taken out. The last party
+  ends the season, and no earlier one does. What each verdict is worth in renown, and what buying,
+  altering and gossip cost, are only tested.
 
-What's said of `dress`, `rush`, `suggest` and `party` is proved of the method that carries each out.
-Parsing a line, handing it to that method and printing the page that it returns are only tested. The
-proofs take the tables of people, parties and disguises as given, and say nothing of a call that
-panics. Indexes and arithmetic that aren't proved safe are checked at run time.
+These gaps are shared by the rules above:
+- The proofs say what a command does once it's accepted. That `dress`, `rush`, `suggest` and the
+  other orders are accepted when they should be is only tested.
+- Reading a typed line, passing it to the proved code and showing the answer are only tested.
+- The proofs cover what happens, and not what the game says about it, except for the column's
+  praise. The printed takings, forecasts, offers, refusals and other text are only tested.
+- It isn't proved that commands other than `party` leave the fashion and your renown alone, or that
+  they can't end the season early. Only `quit` is meant to.
+- The proofs take the tables of people, parties and disguises as given. They don't rule out a crash:
+  indexes and arithmetic that aren't proved safe are checked as the game runs.
 
 ## What's only tested
 Each module has example tests, which are all that check the parsing of commands, the mirror, the
