@@ -90,3 +90,16 @@ test "without gossip, taking a piece gives away nothing from Grimsby's" {
   game.expect_notices("dress kit 1 9 12", "kit", ["You take piece 9 back from Jasper the actor."])
   expect not flat(game.answer("mirror kit")).contains("Isolde")
 }
+
+test "altering a reserved piece warns of a twin or a near miss" {
+  var game = in_week_two()
+  game.play(["reserve jasper saturday 5 15 16"])
+  game.buy_for("basil saturday", ["green tiara", "green leotard", "green wand"])
+  granted = "Reserved for Colonel Basil on Saturday. Wish granted."
+  expect flat(game.answer("dye 19 gold"))
+    .ends_with("You have 19 crowns. {granted} TWINS! 73% like Jasper the actor.")
+  expect flat(game.answer("trim 19 lace")).ends_with("{granted} TWINS! 70% like Jasper the actor.")
+  expect flat(game.answer("trim 20 lace"))
+    .ends_with("You have 13 crowns. {granted} Close, but safe: 66% like Jasper the actor.")
+  expect flat(game.answer("dye 19 black")).ends_with(granted)
+}
