@@ -23,6 +23,9 @@
 10. A suggestion changes one customer's request for tonight, and takes exactly two crowns. It
     changes no other request, and moves no piece.
 11. A season with no suggestions plays and scores as it did before there were any, seed for seed.
+12. If a command gives a customer a twin that their mirror shows, tonight or later this week, its
+    own answer warns of it.
+13. No warning gives away an outfit from Grimsby's without gossip.
 
 ## Other rules that a player would notice
 The game's `rules`, `disguises` and `catalog` pages give the figures. These are not on them.
@@ -52,6 +55,10 @@ The game's `rules`, `disguises` and `catalog` pages give the figures. These are 
   fitting, and leaves its reservations alone.
 - A piece can be reserved wherever it is, for a customer of each later party this week. It replaces
   what they had reserved in its slot, and is taken from any other customer of that party.
+- When `dress` or `reserve` takes pieces from other customers, a "TWINS!" line names each twin, old
+  or new, that their mirrors show once the command is done. The lines come between the notices and
+  the mirror, by each customer's first notice and then in the mirror's order. A customer who is left
+  with nothing has no twin.
 - A reservation follows its piece through an alteration. It ends on its day, fitted or not, so
   `undress` doesn't bring it back. One that lapses leaves the piece's later reservations standing.
 - `release` with no numbers is accepted even if nothing is reserved, as `undress` is.

@@ -215,7 +215,7 @@ fn Game.dress(edit self, person: Person, numbers: [Int]) -> Page {
   }
 
   guest = @customer(person)
-  var page = Page.new(), chosen = Map<Slot, Int>()
+  var page = Page.new(), chosen = Map<Slot, Int>(), losers = List<Person>()
   for done, number in numbers {
     invariant nothing_comes_or_goes(old @season.shop, @season.shop)
     invariant every fitted in numbers[..done] {
@@ -228,11 +228,13 @@ fn Game.dress(edit self, person: Person, numbers: [Int]) -> Page {
     choose(edit chosen, @season.shop.pieces[at].garment.kind.slot, number)
     if @season.shop.pieces[at].place is :fitted(other) and other != person {
       page.say("You take piece {number} back from {other.title}.")
+      losers.push(other)
     }
 
     @season.fit(person, at)
   }
 
+  for line in mirror.twins_left(@season, guest.party, losers) { page.say(line) }
   page.append(mirror.reflection(@season, guest))
   page
 }
@@ -277,6 +279,8 @@ fn Game.reserve(edit self, guest: Guest, numbers: [Int]) -> Page {
     page.say("You take piece {number} back from {other.title}, who is left {left}.")
   }
 
+  losers = taken.map(((_, other)) => other)
+  for line in mirror.twins_left(@season, guest.party, losers) { page.say(line) }
   page.append(mirror.reflection(@season, guest))
   page
 }

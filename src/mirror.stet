@@ -1,6 +1,6 @@
 // A customer's request, and a forecast of their evening from what the player can know.
 import ./disguises { at_a_glance, recognize }
-import ./garments { Outfit, are_twins, resemblance }
+import ./garments { Outfit, Percent, are_twins, resemblance }
 import ./guests { Guest }
 import ./handbook { telltale_pieces }
 import ./judging { style }
@@ -8,7 +8,7 @@ import ./memory { Look, Memory }
 import ./page { Page, signed }
 import ./reservations
 import ./season { Season }
-import ./town { Party, weekday }
+import ./town { Party, Person, weekday }
 import ./wishes { closest_memory, copy_threshold }
 
 // Such as "Lady Ada's look from the Opera Ball".
@@ -62,7 +62,7 @@ pub fn reflection(season: Season, guest: Guest) -> Page {
   page.say("{label}: {outfit}.", indent: 2)
   page.say("Looks like {at_a_glance(outfit)}. {wish_status(season, guest, outfit)}", indent: 2)
   page.say(style_forecast(season, guest.party, look), indent: 2)
-  for warning in warnings(season, guest.party, look) { page.say(warning, indent: 2) }
+  for warning in warnings(season, guest) { page.say("{warning}", indent: 2) }
   if is_tonight { return page }
 
   page.say("This goes by what people remember so far. Earlier parties may change it.", indent: 2)
@@ -105,21 +105,52 @@ pub fn wish_status(season: Season, guest: Guest, outfit: Outfit) -> Text {
   "{status}."
 }
 
+pub type Warning = twin(Person, Percent) | close(Person, Percent) | rumor(Person, glance: Text)
+
+pub Warning is Shown {
+  fn text(self) -> Text {
+    match self {
+      :twin(other, percent) => "TWINS! {percent}% like {other.title}."
+      :close(other, percent) => "Close, but safe: {percent}% like {other.title}."
+      :rumor(other, glance) => "Careful: {other.title} is said to be going as {glance}."
+    }
+  }
+}
+
 // Without gossip, the player only knows what Grimsby's customers look like at a glance, and before
 // the day not even that.
-fn warnings(season: Season, party: Party, look: Look) -> List<Text> {
+pub fn warnings(season: Season, guest: Guest) -> List<Warning> {
+  outfit = season.outfit_of(guest)
+  if outfit.is_empty() { return [] }  // Two empty outfits are alike, but their wearers stay home.
+
+  party = guest.party
   known = if party == season.tonight { season.guests_at(party) } else { season.customers_at(party) }
   known.filter_map(other => {
-    if other.person == look.wearer { return none }
+    if other.person == guest.person { return none }
     theirs = season.outfit_of(other)
     if other.is_customer() or season.has_gossip {
-      percent = resemblance(look.outfit, theirs)
+      percent = resemblance(outfit, theirs)
+      if are_twins(outfit, theirs) { return Warning.twin(other.person, percent) }
       if percent < copy_threshold { return none }
-      alarm = if are_twins(look.outfit, theirs) { "TWINS!" } else { "Close, but safe:" }
-      return "{alarm} {percent}% like {other.person.title}."
+      return Warning.close(other.person, percent)
     }
 
-    if recognize(theirs) != recognize(look.outfit) { return none }
-    "Careful: {other.person.title} is said to be going as {at_a_glance(theirs)}."
+    if recognize(theirs) != recognize(outfit) { return none }
+    Warning.rumor(other.person, at_a_glance(theirs))
   })
+}
+
+// Names each twin that these customers of the party are left with, now that they've lost pieces.
+pub fn twins_left(season: Season, party: Party, customers: [Person]) -> List<Text> {
+  var lines = List<Text>()
+  for person in Set.of(customers) {
+    guest = season.customers_at(party).first_where(one => one.person == person)
+      else panic("only the party's customers have pieces to lose")
+    for warning in warnings(season, guest) {
+      :twin(other, percent) = warning else continue
+      lines.push("TWINS! {person.title} is left {percent}% like {other.title}.")
+    }
+  }
+
+  lines
 }

@@ -55,6 +55,24 @@ test "a twin that's gone by the end of the command isn't mentioned" {
   ])
 }
 
+test "two customers who are left twins are both named, in the order of their notices" {
+  var game = two_pirates()
+  game.play(["dress lucius 6"])
+  var other_way = copy game
+  game.expect_notices("dress basil 9 6 9", "basil", [
+    "You take piece 9 back from Mayor Hugo.",
+    "You take piece 6 back from Judge Lucius.",
+    "TWINS! Mayor Hugo is left 73% like Judge Lucius.",
+    "TWINS! Judge Lucius is left 73% like Mayor Hugo.",
+  ])
+  other_way.expect_notices("dress basil 6 9", "basil", [
+    "You take piece 6 back from Judge Lucius.",
+    "You take piece 9 back from Mayor Hugo.",
+    "TWINS! Judge Lucius is left 73% like Mayor Hugo.",
+    "TWINS! Mayor Hugo is left 73% like Judge Lucius.",
+  ])
+}
+
 test "a customer who is left with nothing is no twin of one who isn't dressed" {
   var game = in_week_two()
   game.play(["dress hugo 9", "reserve nell friday 6"])
