@@ -65,6 +65,8 @@ The game's `rules`, `disguises` and `catalog` pages give the figures. These are 
 - `week` totals the rushes of each party that has a reservation. After a party, the book is only
   mentioned if a piece was rushed or is missing.
 - A piece can be altered only while it's in the shop, and altering it changes nobody's memory.
+- After an alteration, each "Reserved for" line is followed by the "TWINS!" and "Close, but safe"
+  lines of that customer's mirror for that day.
 - The mirror gives a look's style as if everyone invited will come. If it would differ with the
   undressed customers at home, the mirror gives that figure too.
 - Without gossip, the mirror only warns of a guest from Grimsby's who gives the same impression, so

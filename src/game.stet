@@ -374,6 +374,7 @@ fn Game.report_work(self, verb: Str, at: Size) -> Page {
     if not piece.is_reserved(guest.person, guest.party) { continue }
     status = mirror.wish_status(@season, guest, @season.outfit_of(guest))
     page.append(Page.of("Reserved for {guest.name_and_day()}. {status}"))
+    for warning in mirror.warnings(@season, guest) { page.say("{warning}", indent: 2) }
   }
 
   page

@@ -121,3 +121,25 @@ test "altering a reserved piece warns of a twin or a near miss" {
     .ends_with("You have 13 crowns. {granted} Close, but safe: 66% like Jasper the actor.")
   expect flat(game.answer("dye 19 black")).ends_with(granted)
 }
+
+test "each of an altered piece's reservations is followed by its own warnings" {
+  var game = in_week_two()
+  game.play(["reserve jasper friday 8", "reserve nell friday 6", "reserve jasper saturday 8"])
+  game.buy_for("isolde friday", ["white domino"])
+  game.buy_for("basil saturday", ["white domino"])
+  answer = flat(game.answer("recut 8 domino"))
+  expect answer.ends_with(
+    "55% will do. Close, but safe: 60% like Nell the florist. TWINS! 100% like Madame Isolde."
+      + " Reserved for Jasper the actor on Saturday. WISH NOT MET. TWINS! 100% like Colonel Basil."
+  )
+}
+
+// Friday's takings only pay to rush two of Basil's three pieces.
+test "a party's answer warns of the twin that a lapsed reservation leaves" {
+  var game = in_week_two()
+  game.play(["reserve nell friday 5 13 16", "reserve basil saturday 5 13 16"])
+  game.buy_for("jasper saturday", ["gold tiara", "crimson gown"])
+  game.play(["buy gold gown", "buy gold cape", "party anyway"])
+  expect not flat(game.answer("week")).contains("TWINS!")
+  expect flat(game.answer("party anyway")).contains("TWINS! 100% like Jasper the actor.")
+}
