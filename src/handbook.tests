@@ -1,6 +1,10 @@
 // What `rules` promises, against what happens.
+import random
 import ./game { Game }
+import ./garments { Garment, are_twins }
 import ./helpers { flat }
+import ./mirror { reflection }
+import ./season { Season }
 
 fn Game.say(edit self, line: Str) -> Text {
   flat(@respond(line) else panic("the line isn't blank"))
@@ -17,4 +21,58 @@ test "the rules explain a stylish ghost who gets neither a warning nor praise" {
   expect game.say("party anyway").contains("Jasper the actor met a twin")
   expect game.season.past[0].praised.map(look => look.wearer) == [:greta]
   expect game.say("rules").contains(each(no_praise_for_twins, blind_spot))
+}
+
+// Each night of a season in which the customers wear other guests' outfits, give or take a piece.
+fn nights_of_copies(seed: Int) -> List<Season> {
+  var season = Season.new(seed), rng = random.new(seed), nights = List<Season>()
+  season.shop.earn(10_000)
+  while not season.is_over {
+    if rng.below(2) == 0 { season.buy_gossip() }
+    for guest in season.customers_at(season.tonight) {
+      model = rng.choice(season.room().looks) else panic("Grimsby's always has customers")
+      stray = Garment { kind: Kind.all[rng.below(Kind.all.size)], color: :black }
+      for garment in model.outfit.garments() + [stray] {
+        season.shop.fit(guest.person, season.shop.buy(garment))
+      }
+    }
+
+    nights.push(season)
+    _ = season.hold_party()
+  }
+
+  nights
+}
+
+test "a look only goes without praise for a reason that the rules give" (seed: Int) {
+  text = flat(rules())
+  for season in nights_of_copies(seed) {
+    room = season.room()
+    praised = room.praised(season.past)
+    for look in room.looks {
+      if praised.has(look) { continue }
+      style = room.style_of(look, season.past)
+      if style < 5 or praised.count(other => room.style_of(other, season.past) >= style) == 2 {
+        expect text.contains("two most stylish looks of 5 or more")
+      } else {
+        expect room.twin_of(look) is not none and text.contains(no_praise_for_twins)
+      }
+    }
+  }
+}
+
+test "the mirror only misses a twin where the rules say that it can" (seed: Int) {
+  text = flat(rules())
+  for season in nights_of_copies(seed) {
+    for guest in season.customers_at(season.tonight) {
+      shown = reflection(season, guest).lines
+      for other in season.guests_at(season.tonight) {
+        is_twin = other != guest and are_twins(season.outfit_of(guest), season.outfit_of(other))
+        is_shown = shown.any(line => line.contains("TWINS!") and line.contains(other.person.title))
+        if is_twin and not is_shown {
+          expect not season.has_gossip and not other.is_customer() and text.contains(blind_spot)
+        }
+      }
+    }
+  }
 }
