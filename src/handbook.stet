@@ -115,7 +115,8 @@ pub fn rules() -> Page {
   page.say("""
     RESEMBLANCE. In each slot that either outfit fills, the same kind of piece counts 50%, the
     same color 40% and the same trim 10%. An average of {copy_threshold}% passes for a copy. At
-    {twin_threshold}%, two guests in one room are twins, and both are mortified.
+    {twin_threshold}%, two guests in one room are twins, and both are mortified. Beware that without
+    `gossip`, the mirror can miss a twin from Grimsby's.
     """)
   page.gap()
   remarks = Remark.all.map(remark => "{remark.label} {signed(remark.points)}")
@@ -126,8 +127,9 @@ pub fn rules() -> Page {
   page.gap()
   page.say("""
     THE COLUMN. It praises an evening's two most stylish looks of {praise_threshold} or more, for
-    +2 and +1 renown. Next week, people copy those looks and their idols', if they saw or read
-    about them. What it praises most becomes the fashion, though nothing lasts two weeks.
+    +2 and +1 renown, but a look with a twin is never praised. Next week, people copy the praised
+    looks and their idols', if they saw or read about them. What it praises most becomes the
+    fashion, though nothing lasts two weeks.
     """)
   page.gap()
   page.say("""
