@@ -1,12 +1,5 @@
 # Notes
 
-## Open questions
-- Should a suggestion work on a customer who has never heard of the look? The ticket doesn't list
-  that among its refusals, but SPEC.md says that customers copy only outfits they saw or read about
-  (rule 3). So it's refused, free, if the customer missed that party and never reads the column, as
-  with `suggest basil cora` in week 2 of season 3. To allow it, SPEC.md would have to count being
-  told by the shopkeeper.
-
 ## Rules that must always hold
 1. A piece isn't rented again until it has been returned and cleaned.
 2. A disguise is recognized from the pieces actually worn, whatever the customer asked for.
@@ -26,6 +19,8 @@
 12. If a command gives a customer a twin that their mirror shows, tonight or later this week, its
     own answer warns of it.
 13. No warning gives away an outfit from Grimsby's without gossip.
+14. `suggest` names a customer under a look exactly when that suggestion would be accepted, given
+    two crowns.
 
 ## Other rules that a player would notice
 The game's `rules`, `disguises` and `catalog` pages give the figures. These are not on them.
@@ -34,7 +29,10 @@ The game's `rules`, `disguises` and `catalog` pages give the figures. These are 
   copy their own.
 - `suggest` lists each wearer's latest praised look of last week, from either shop. Earlier parties
   come first, and an evening's best look before its second.
-- Only that latest look can be suggested, even to a customer who knows just an earlier one.
+- Under each look, `suggest` names the customers who would take it, in the order of `tonight`,
+  whatever is in the till. A look that nobody would take is still listed, and says so.
+- A customer who neither saw nor read about a look can't be talked into it. Only the model's latest
+  praised look is on offer, even to someone who knows just an earlier one.
 - A suggestion is refused if the customer is already asking for that wearer's look from that party.
   The same outfit at another party counts as another look.
 - A suggestion leaves the customer's fitting and all reservations as they were. Another can replace
