@@ -39,9 +39,9 @@ From week 2, you can talk one of tonight's customers into a look that the column
     suggest
     suggest hugo cora
 
-The first lists the looks on offer. The second costs two crowns, for a glass of sherry, and Hugo
-then wants a copy of Cora's look in place of what he came in for. It only works on a customer who
-saw the look or read about it, which `who` shows.
+The first lists the looks on offer, and who would take each. The second costs two crowns, for a
+glass of sherry, and Hugo then wants a copy of Cora's look in place of what he came in for. It only
+works on a customer who saw the look or read about it.
 
 Nothing is saved, but the same seed and commands always replay the same season.
 

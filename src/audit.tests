@@ -6,7 +6,7 @@ import ./garments { Color, Garment, Kind, Outfit, Trim }
 import ./guests { Guest }
 import ./helpers { flat, paragraphs }
 import ./memory { Look, Memory, memories }
-import ./page { Page }
+import ./page { Page, in_prose }
 import ./season { Season }
 import ./town { Party, Person }
 
@@ -101,11 +101,28 @@ fn Ledger.latest_praise(self, model: Person, tonight: Party) -> (Party, Look)? {
   )
 }
 
+// Those of tonight's customers for whom only the till could stand in the way.
+fn Ledger.takers(self, season: Season, model: Person) -> Text {
+  var names = List<Text>()
+  for guest in season.customers_at(season.tonight) {
+    var guests = copy season.guests
+    if @pitch(season, guest.person, model, edit guests) is :taken | :too_dear {
+      names.push(guest.person.title)
+    }
+  }
+
+  if names.is_empty() { "nobody tonight" } else { in_prose(names) }
+}
+
 // `suggest` lists what last week's columns printed, less the looks whose wearers had later praise.
 fn Ledger.check_offers(self, edit game: Game) {
   entries = @printed
     .filter(notice => @latest_praise(notice.1.wearer, game.season.tonight) == notice)
-    .map(((party, look)) => "{look.wearer.title}, at {party.title}: {look.outfit}")
+    .map(((party, look)) => {
+      takers = @takers(game.season, look.wearer)
+      "{look.wearer.title}, at {party.title}: {look.outfit} Can be suggested to {takers}."
+    })
+
   page = flat(game.respond("suggest") else panic("the line isn't blank"))
   if entries.is_empty() {
     expect page.starts_with("There's nothing to suggest")
@@ -160,6 +177,7 @@ fn audited_season(seed: Int, suggests: Bool = false) -> List<Pitch> {
     ledger.check_offers(edit game)
     for _ in 0..60 {
       if suggests and rng.below(6) == 0 {
+        ledger.check_offers(edit game)
         pitches.push(ledger.check_suggestion(edit game, edit rng))
       }
 

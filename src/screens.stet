@@ -5,12 +5,12 @@ import ./guests { Guest }
 import ./handbook
 import ./memory { memories }
 import ./mirror
-import ./page { Page, crowns, signed }
+import ./page { Page, crowns, in_prose, signed }
 import ./receipts { Receipt, Verdict }
 import ./reservations { Handover, forecast }
 import ./season { Season, lease }
 import ./shop { Piece, Place, rush_price }
-import ./suggestions { on_offer }
+import ./suggestions { can_persuade, on_offer }
 import ./town { Party, Person, weekday }
 
 pub fn tonight(season: Season) -> Page {
@@ -129,6 +129,11 @@ pub fn offers(season: Season) -> Page {
   for offer in looks {
     page.say("{offer.look.wearer.title}, at {offer.party.title}:")
     page.say("{offer.look.outfit}", indent: 2)
+    takers = season.customers_at(season.tonight)
+      .filter(guest => can_persuade(guest, offer.look.wearer, season.past))
+      .map(guest => "{guest.person.title}")
+    names = if takers.is_empty() { "nobody tonight" } else { in_prose(takers) }
+    page.say("Can be suggested to {names}.", indent: 2)
   }
 
   page

@@ -1,4 +1,4 @@
-// Suggestions, as the player meets them in season 3.
+// Suggestions, as the player meets them, mostly in season 3.
 import ./game { Game }
 import ./helpers { flat }
 
@@ -27,18 +27,62 @@ test "there's nothing to suggest in week 1" {
 }
 
 test "all through week 2, it's free to list the latest looks of those praised in week 1" {
-  var game = after_parties(each(2..=4))
+  (parties, for_cora, for_isolde, for_edith) = each(
+    (2, "Judge Lucius and Mayor Hugo", "Mayor Hugo", "Judge Lucius and Mayor Hugo"),
+    (
+      3,
+      "Madame Isolde",
+      "Nell the florist and Jasper the actor",
+      "Nell the florist, Jasper the actor and Madame Isolde",
+    ),
+    (4, "Jasper the actor", "Jasper the actor", "Jasper the actor"),
+  )
+  var game = after_parties(parties)
   expect "{game.respond("suggest") else panic("the line isn't blank")}" == """
     == Last week's looks ==========================================================
     Cora the baker, at the Lamplighters' Supper:
       lacy violet tophat, violet domino, violet cape, violet tailcoat, lacy gold
       wand
+      Can be suggested to {for_cora}.
     Madame Isolde, at the Harbor Hop:
       crimson tricorn, tattered crimson eyepatch, tattered crimson tailcoat,
       crimson cutlass
+      Can be suggested to {for_isolde}.
     Dr. Edith, at the Harbor Hop:
       tattered green ears, green whiskers, tattered green tail, green leotard
+      Can be suggested to {for_edith}.
     """
+  expect game.till() == 40
+}
+
+test "a customer isn't named under the look that they've taken, and the till doesn't matter" {
+  var game = after_parties(2)
+  _ = game.say("suggest hugo cora")
+  list = game.say("suggest")
+  expect list.contains("lacy gold wand Can be suggested to Judge Lucius. Madame Isolde, at")
+  for _ in 0..3 { _ = game.say("buy gold gown") }
+  _ = game.say("dye 1 gold")
+  expect game.till() == 0 and game.say("suggest") == list
+}
+
+test "a look that nobody would take is still listed, and an earlier one is no substitute" {
+  var game = Game.new(27)
+  for _ in 0..2 { _ = game.say("party anyway") }
+  (model, takers) = each(
+    ("Colonel Basil", "Aunt Mabel and Captain Greta."),
+    ("Dr. Edith", "nobody tonight."),
+    ("Aunt Mabel", "nobody tonight."),
+  )
+  list = game.say("suggest")
+  entry = list.cut_text("{model}, at ").1 else panic("the look is listed")
+  expect entry.cut_text("Can be suggested to ").1 is some(rest) and rest.starts_with(takers)
+
+  expect game.say("who greta").contains("Aunt Mabel as a black vampire")
+  game.expect_refusal(
+    "suggest greta mabel",
+    "Captain Greta neither saw nor read about Aunt Mabel's look from the Harbor Hop,"
+      + " and so can't copy it.",
+  )
   expect game.till() == 40
 }
 

@@ -90,3 +90,9 @@ pub fn persuade(guest: Guest, model: Person, past: [Evening]) -> Wish {
   if guest.wish == :imitate(memory) { fail Rebuff.already_wanted(guest.person) }
   :imitate(memory)
 }
+
+// Whether the guest would be talked into the model's look, if the sherry were paid for.
+pub fn can_persuade(guest: Guest, model: Person, past: [Evening]) -> Bool {
+  _ = persuade(guest, model, past) catch Rebuff(_) { return false }
+  true
+}
