@@ -336,6 +336,9 @@ fn Game.rush(edit self, numbers: [Int]) -> Page {
 }
 
 fn Game.suggest(edit self, person: Person, model: Person) -> Page {
+  // Given two crowns, it's accepted for just the customers whom the list names under the look.
+  claim succeeds == (old @season.shop.crowns >= 2 and (old @season).takers(model).has(person))
+
   // It takes two crowns, and no piece is moved, altered, reserved or released.
   claim if succeeds { @season.shop.crowns == old @season.shop.crowns - 2 }
   claim identical(@season.shop.pieces, old @season.shop.pieces)
@@ -358,7 +361,14 @@ fn Game.suggest(edit self, person: Person, model: Person) -> Page {
     }
   }
 
-  @season.suggest(@customer(person), model)
+  guest = @customer(person)
+  prove @season.takers(model).has(person) == suggestions.can_persuade(guest, model, @season.past)
+  @season.suggest(guest, model)
+  prove every at, was in old @season.guests {
+    @season.guests[at] == Guest { ..was, wish: @season.guests[at].wish }
+  }
+
+  prove @season.serves_tonight(person)
   var page = Page.of("The sherry does its work. You have {crowns(@season.shop.crowns)}.")
   page.append(mirror.reflection(@season, @customer(person)))
   page

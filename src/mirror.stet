@@ -117,9 +117,36 @@ pub Warning is Shown {
   }
 }
 
+// Whether the other is a fellow guest whose pieces the player may know.
+spec fn is_in_view(season: Season, guest: Guest, other: Guest) -> Bool {
+  other.party == guest.party
+    and other.person != guest.person
+    and (other.from_rival is none or (season.has_gossip and other.party == season.tonight))
+}
+
 // Without gossip, the player only knows what Grimsby's customers look like at a glance, and before
 // the day not even that.
 pub fn warnings(season: Season, guest: Guest) -> List<Warning> {
+  // No twin who's in view is missed.
+  claim every other in season.guests {
+    ours = season.outfit_of(guest)
+    percent = resemblance(ours, season.outfit_of(other))
+    if is_in_view(season, guest, other) and not ours.is_empty() and percent >= 70 {
+      result.has(:twin(other.person, percent))
+    }
+  }
+
+  // Each percentage is true, and gives away nothing from Grimsby's.
+  claim every warning in result {
+    if warning is :twin(person, percent) | :close(person, percent) {
+      (warning is :twin(_, _)) == (percent >= 70) and any other in season.guests {
+        other.person == person
+          and is_in_view(season, guest, other)
+          and percent == resemblance(season.outfit_of(guest), season.outfit_of(other))
+      }
+    }
+  }
+
   outfit = season.outfit_of(guest)
   if outfit.is_empty() { return [] }  // Two empty outfits are alike, but their wearers stay home.
 

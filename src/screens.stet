@@ -10,7 +10,7 @@ import ./receipts { Receipt, Verdict }
 import ./reservations { Handover, forecast }
 import ./season { Season, lease }
 import ./shop { Piece, Place, rush_price }
-import ./suggestions { can_persuade, on_offer }
+import ./suggestions { on_offer }
 import ./town { Party, Person, weekday }
 
 pub fn tonight(season: Season) -> Page {
@@ -129,9 +129,7 @@ pub fn offers(season: Season) -> Page {
   for offer in looks {
     page.say("{offer.look.wearer.title}, at {offer.party.title}:")
     page.say("{offer.look.outfit}", indent: 2)
-    takers = season.customers_at(season.tonight)
-      .filter(guest => can_persuade(guest, offer.look.wearer, season.past))
-      .map(guest => "{guest.person.title}")
+    takers = season.takers(offer.look.wearer).map(person => "{person.title}")
     names = if takers.is_empty() { "nobody tonight" } else { in_prose(takers) }
     page.say("Can be suggested to {names}.", indent: 2)
   }

@@ -8,7 +8,7 @@ import ./memory { Evening, Look }
 import ./receipts { Receipt, receipt, verdict }
 import ./reservations { check_promises, is_always_back }
 import ./shop { Piece, Place, Shop, days_kept, kept_schedule }
-import ./suggestions { persuade, sherry_price }
+import ./suggestions { can_persuade, persuade, sherry_price }
 import ./town { Party, Person }
 import ./wishes { is_informed }
 
@@ -125,10 +125,34 @@ pub fn Season.buy_gossip(edit self) {
   @has_gossip = true
 }
 
+// Those of tonight's customers who could be talked into the model's look.
+pub fn Season.takers(self, model: Person) -> List<Person> {
+  claim every person in result { @serves_tonight(person) }
+  claim every guest in @guests {
+    if guest.party == @tonight and guest.is_customer() {
+      result.has(guest.person) == can_persuade(guest, model, @past)
+    }
+  }
+
+  willing = @customers_at(@tonight).filter(guest => can_persuade(guest, model, @past))
+  prove every taker in willing {
+    @guests.has(taker) and taker.party == @tonight and can_persuade(taker, model, @past)
+  }
+
+  prove every taker in willing {
+    every guest in @guests {
+      if guest.party == @tonight and guest.person == taker.person { identical(guest, taker) }
+    }
+  }
+
+  willing.map(guest => guest.person)
+}
+
 // Has a customer ask for a copy of the model's look, in place of their own request.
 pub fn Season.suggest(edit self, customer: Guest, model: Person) {
   // Only the shop and the guests change. No dice are thrown, so later weeks draw the same numbers.
   claim identical(self, Season { ..old self, shop: @shop, guests: @guests })
+  claim succeeds == (old @shop.crowns >= 2 and can_persuade(customer, model, @past))
 
   at = @guests.find(customer) else panic("the customer is one of this week's guests")
   wish = persuade(customer, model, @past)
