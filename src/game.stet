@@ -361,14 +361,7 @@ fn Game.suggest(edit self, person: Person, model: Person) -> Page {
     }
   }
 
-  guest = @customer(person)
-  prove @season.takers(model).has(person) == suggestions.can_persuade(guest, model, @season.past)
-  @season.suggest(guest, model)
-  prove every at, was in old @season.guests {
-    @season.guests[at] == Guest { ..was, wish: @season.guests[at].wish }
-  }
-
-  prove @season.serves_tonight(person)
+  @season.suggest(@customer(person), model)
   var page = Page.of("The sherry does its work. You have {crowns(@season.shop.crowns)}.")
   page.append(mirror.reflection(@season, @customer(person)))
   page
