@@ -44,3 +44,18 @@ expect_text 'Piece 2 was rushed for Mayor Hugo.'
 } | "$PROGRAM" --seed 3 > out
 expect_text 'Say it like this: suggest [NAME MODEL]'
 expect_text 'The sherry does its work. You have 38 crowns.'
+
+# A piece that's named five million times is taken once, with one warning of the twin that's left.
+take_cape() {
+  {
+    printf 'party anyway\nparty anyway\n%s %s 2 9 12 18\n' "$1" "$2"
+    printf "buy %s for $3\n" 'blue tricorn' 'crimson tailcoat' 'crimson cutlass'
+    printf '%s %s' "$1" "$4"
+    awk 'BEGIN { for (i = 0; i < 5000000; i++) printf " 9" }'
+  } | "$PROGRAM" --seed 3 > out
+  test "$(grep -c '^TWINS!' out)" = 1
+}
+take_cape dress hugo lucius basil
+expect_text 'TWINS! Mayor Hugo is left 73% like Judge Lucius.'
+take_cape reserve 'nell friday' 'isolde friday' 'jasper friday'
+expect_text 'TWINS! Nell the florist is left 73% like Madame Isolde.'
