@@ -34,6 +34,9 @@ Each reserved piece is forecast as "ready" or "needs a rush", and a command that
 still out on its day is refused. On the day, reservations become fittings, and those in the laundry
 are rushed while the till can pay.
 
+If a command gives any customer a twin that their mirror shows, tonight or later in the week, its
+answer says "TWINS!". The mirror only shows a twin from Grimsby's on the day, and after `gossip`.
+
 From week 2, you can talk one of tonight's customers into a look that the column praised last week:
 
     suggest
@@ -75,7 +78,9 @@ Nothing is saved, but the same seed and commands always replay the same season.
   order is only tested. A suggestion takes exactly two crowns, and the named customer then wants
   that look tonight. It's always one that they saw or read about, and never their own or the one
   that they wanted already. No other request, piece or reservation changes. Within a week, nothing
-  but a suggestion changes a request.
+  but a suggestion changes a request. With two crowns in the till, a suggestion is accepted for
+  exactly the customers whom `suggest` picks out for that look. Printing their names, and that it
+  picks everyone whom the rules above allow, are only tested.
 - **The column** praises the two most stylish looks that have at least five style and no twin, or as
   many as there are. A tie goes to the wearer with the higher fee, and nobody takes both places.
   Each praised look is printed with its wearer and its outfit. Counting style, spelling out the
@@ -88,6 +93,10 @@ Nothing is saved, but the same seed and commands always replay the same season.
   percentages in between, and the 70% that makes twins, are only tested.
 - **Twins.** A customer is mortified exactly when they have a twin in the room. If you're my twin
   then I'm yours, and the column praises neither of us.
+- **Warnings.** A dressed customer's warnings name every twin among that party's customers, and
+  after gossip among tonight's guests from Grimsby's. Each percentage is the true one, and none is
+  about any other outfit. It's only tested that the mirror and each command that makes twins print
+  them, and that a "Careful" tells no more than a glance would.
 - **Money and renown.** The till never goes below zero, only a party adds to it, and a refused
   command changes nothing. At a party, each customer's verdict decides how much of their fee they
   pay, and the renown that you get. You get two more renown for the column's best look, and one for
@@ -97,7 +106,7 @@ Nothing is saved, but the same seed and commands always replay the same season.
 
 These gaps are shared by the rules above:
 - The proofs say what a command does once it's accepted. That `dress`, `rush`, `suggest` and the
-  other orders are accepted when they should be is only tested.
+  other orders are accepted whenever the rules allow is only tested.
 - Reading a typed line, passing it to the proved code and showing the answer are only tested.
 - The proofs cover what happens, and not what the game says about it, except for the column's
   praise. The printed takings, forecasts, offers, refusals and other text are only tested.
@@ -107,15 +116,19 @@ These gaps are shared by the rules above:
   indexes and arithmetic that aren't proved safe are checked as the game runs.
 
 ## What's only tested
-Each module has example tests, which are all that check the parsing of commands, the mirror, the
-other screens and the rest of Grimsby's outfits. Four files play whole seasons:
+Each module has example tests, which are all that check the parsing of commands, the rest of the
+mirror, the other screens and the rest of Grimsby's outfits. These files play through seasons:
 - src/referee.tests scores them from the handbook's words, and compares style, praise, verdicts,
   pay, renown, fashion and extra customers.
 - src/stockbook.tests follows random orders in a plain stock book, and compares every piece, its
   reservations and the till after each. It also plays the printed forecasts out to their day.
 - src/audit.tests checks renting and wearing against its own records, and everyone's memories
   against the rooms that they were in and the columns as they were printed. From those records it
-  also works out the looks on offer, and what each random suggestion should do.
+  also works out the looks on offer, who would take each, and what each random suggestion should do.
+- src/lookout.tests reads every mirror after each random command of the first two weeks. The answer
+  has to warn of each new twin, and may give no warning that the mirrors don't.
+- src/handbook.tests checks that `rules` gives the reason whenever a look isn't praised, or the
+  mirror misses a twin.
 - In src/balance.tests, a careful robot meets the lease in four set seasons, and a careless one
   doesn't. Nothing checks that every season can be won.
 
