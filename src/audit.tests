@@ -4,7 +4,7 @@ import random { Rng }
 import ./game { Game }
 import ./garments { Color, Garment, Kind, Outfit, Trim }
 import ./guests { Guest }
-import ./helpers { flat, paragraphs }
+import ./helpers { ask, paragraphs, pick, say, till }
 import ./memory { Look, Memory, memories }
 import ./page { Page, in_prose }
 import ./season { Season }
@@ -17,8 +17,6 @@ type Ledger {
   printed: List<(Party, Look)> = [],  // the praised looks, in the order of their notices
   rentals: Int = 0,
 }
-
-fn pick<T: Copy>(items: [T], edit rng: Rng) -> T { items[rng.below(items.size)] }
 
 fn random_line(season: Season, edit rng: Rng) -> Text {
   name = pick(season.customers_at(season.tonight), edit rng).person.name
@@ -123,7 +121,7 @@ fn Ledger.check_offers(self, edit game: Game) {
       "{look.wearer.title}, at {party.title}: {look.outfit} Can be suggested to {takers}."
     })
 
-  page = flat(game.respond("suggest") else panic("the line isn't blank"))
+  page = say(edit game, "suggest")
   if entries.is_empty() {
     expect page.starts_with("There's nothing to suggest")
   } else {
@@ -163,10 +161,10 @@ fn Ledger.check_suggestion(self, edit game: Game, edit rng: Rng) -> Pitch {
 
   var guests = copy before.guests
   outcome = @pitch(before, name, model, edit guests)
-  page = game.respond("suggest {name.name} {model.name}") else panic("the line isn't blank")
+  page = ask(edit game, "suggest {name.name} {model.name}")
   expect page.lines.all(row => row.size < 80)
   expect game.season.guests == guests and game.season.shop.pieces == before.shop.pieces
-  expect game.season.shop.crowns == before.shop.crowns - if outcome == :taken { 2 } else { 0 }
+  expect till(game) == before.shop.crowns - if outcome == :taken { 2 } else { 0 }
   outcome
 }
 
@@ -182,19 +180,19 @@ fn audited_season(seed: Int, suggests: Bool = false) -> List<Pitch> {
       }
 
       line = random_line(game.season, edit rng)
-      till = game.season.shop.crowns
-      page = game.respond(line) else panic("the line isn't blank")
+      had = till(game)
+      page = ask(edit game, line)
       expect page.lines.all(row => row.size < 80)
-      if line.strip_prefix("rush ")?.to_int() is some(number) and game.season.shop.crowns < till {
+      if line.strip_prefix("rush ")?.to_int() is some(number) and till(game) < had {
         ledger.rushed.add(number - 1)
       }
     }
 
     before = copy game.season
     ledger.check_rentals(before)
-    report = game.respond("party anyway") else panic("the line isn't blank")
+    report = ask(edit game, "party anyway")
     expect report.lines.all(row => row.size < 80)
-    column = game.respond("column") else panic("the line isn't blank")
+    column = ask(edit game, "column")
     ledger.check_evening(before, game.season, column)
   }
 

@@ -1,7 +1,5 @@
-import ./helpers { flat }
+import ./helpers { after_parties, flat, numbers_at, play, say, till }
 import ./town { Party }
-
-fn Game.say(edit self, line: Str) -> Text { flat(@respond(line) else Page.new()) }
 
 fn Game.name_of(self, customer: Size) -> Str {
   @season.customers_at(@season.tonight)[customer].person.name
@@ -10,12 +8,13 @@ fn Game.name_of(self, customer: Size) -> Str {
 test "a piece is bought, altered and taken off in front of the mirror" {
   var game = Game.new(1)
   name = "{game.name_of(0)}"
-  expect game.say("buy gold cape for {name}").starts_with("Bought piece 19: gold cape. You have 32")
-  expect game.say("recut 19 wings").contains("Wearing: gold wings.")
-  expect game.say("dress {name} 4 7").contains("Looks like a motley bat.")
-  expect game.say("undress {name} 7").contains("Wearing: black ears, gold wings.")
-  expect game.say("dress {game.name_of(1)} 4").starts_with("You take piece 4 back from")
-  expect not game.say("undress {name}").contains("Wearing")
+  expect say(edit game, "buy gold cape for {name}")
+    .starts_with("Bought piece 19: gold cape. You have 32")
+  expect say(edit game, "recut 19 wings").contains("Wearing: gold wings.")
+  expect say(edit game, "dress {name} 4 7").contains("Looks like a motley bat.")
+  expect say(edit game, "undress {name} 7").contains("Wearing: black ears, gold wings.")
+  expect say(edit game, "dress {game.name_of(1)} 4").starts_with("You take piece 4 back from")
+  expect not say(edit game, "undress {name}").contains("Wearing")
 }
 
 test "a refused command says why, and changes nothing" {
@@ -33,86 +32,81 @@ test "a refused command says why, and changes nothing" {
     ("rush 1", "Piece 1 is on the rack. Only a piece in the laundry can be rushed."),
     ("party", "would have to stay home."),
   )
-  expect game.say(line).contains(reason)
+  expect say(edit game, line).contains(reason)
   expect game.season.shop == Game.new(1).season.shop and game.season.past.is_empty()
 }
 
 test "the till can't be overdrawn" {
   var game = Game.new(1)
-  for _ in 0..3 { _ = game.say("buy gold gown") }
-  expect game.say("buy gold gown") == "You can't afford that with 4 crowns."
+  for _ in 0..3 { _ = say(edit game, "buy gold gown") }
+  expect say(edit game, "buy gold gown") == "You can't afford that with 4 crowns."
 }
 
 test "Friday's cape can't go out on Saturday unless it's back and rushed" (seed: u8) {
-  var game = Game.new(seed)
-  for _ in 0..3 { _ = game.say("party anyway") }
+  var game = after_parties(3, seed)
   wearer = game.season.customers_at(:opera)[0].person
-  _ = game.say("dress {wearer.name} 9")
-  _ = game.say("party anyway")
-  expect game.say("dress {game.name_of(0)} 9").ends_with("It has to be back and clean first.")
-  expect game.say("rush 9 9").starts_with("Cleaned") == not wearer.tardy
-  expect game.say("dress {game.name_of(0)} 9").contains("Wearing: black cape") == not wearer.tardy
+  _ = say(edit game, "dress {wearer.name} 9")
+  _ = say(edit game, "party anyway")
+  expect say(edit game, "dress {game.name_of(0)} 9").ends_with("It has to be back and clean first.")
+  expect say(edit game, "rush 9 9").starts_with("Cleaned") == not wearer.tardy
+  expect say(edit game, "dress {game.name_of(0)} 9").contains("Wearing: black cape")
+    == not wearer.tardy
 }
 
-// Pieces 1, 9 and 12 are in the laundry.
-fn with_laundry(till: Size) -> Game {
+// Pieces 1, 9 and 12 are in the laundry until day 3, and the other 15 are on the rack.
+fn with_laundry(in_till: Size) -> Game {
   var game = Game.new(1)
   for at in [0, 8, 11] { game.season.shop.fit(:ada, at) }
   game.season.shop.rent(:ada, due: 1)
   game.season.shop.start_day(1)
-  game.season.shop.pay(game.season.shop.crowns - till)
+  game.season.shop.pay(till(game) - in_till)
   game
 }
 
-fn Game.in_laundry(self) -> List<Int> {
-  pieces = @season.shop.pieces
-  List.filled_by(pieces.size, at => at + 1).filter(number => pieces[number - 1].place != :rack)
-}
-
 test "a rush cleans every piece that it names, and each is paid for once" {
-  var game = with_laundry(till: 4)
-  expect game.say("rush 12 1 12") == "Cleaned, and back on the rack. You have 0 crowns."
-  expect game.in_laundry() == [9]
+  var game = with_laundry(in_till: 4)
+  expect say(edit game, "rush 12 1 12") == "Cleaned, and back on the rack. You have 0 crowns."
+  expect numbers_at(game, :laundry(3)) == [9] and numbers_at(game, :rack).size == 17
 }
 
 test "a rush that's refused for one piece cleans none" {
-  var game = with_laundry(till: 5)
+  var game = with_laundry(in_till: 5)
   (line, reason) = each(
     ("rush 1 9 12", "You can't afford that with 5 crowns."),
     ("rush 1 2", "Piece 2 is on the rack. Only a piece in the laundry can be rushed."),
     ("rush 1 19", "There's no piece 19."),
   )
-  expect game.say(line) == reason
-  expect game.in_laundry() == [1, 9, 12] and game.season.shop.crowns == 5
+  expect say(edit game, line) == reason
+  expect numbers_at(game, :laundry(3)) == [1, 9, 12] and numbers_at(game, :rack).size == 15
+  expect till(game) == 5
 }
 
 test "a party waits for the last customer to be dressed" {
   var game = Game.new(3)
-  _ = game.say("dress jasper 1")
-  expect game.say("party") == "Lady Ada would have to stay home. To allow that, say `party anyway`."
-  _ = game.say("dress ada 2")
-  expect game.say("party").starts_with("== The Lorgnette") and game.season.tonight == :regatta
+  _ = say(edit game, "dress jasper 1")
+  expect say(edit game, "party")
+    == "Lady Ada would have to stay home. To allow that, say `party anyway`."
+  _ = say(edit game, "dress ada 2")
+  expect say(edit game, "party").starts_with("== The Lorgnette") and game.season.tonight == :regatta
 }
 
 test "the README's first night goes as it says" {
   var game = Game.new(3)
   expect game.season.customers_at(:supper).map(guest => guest.wish)
     == [:disguise(:magician), :disguise(:magician)]
-  for line in [
+  play(edit game, [
     "dress jasper 1 6 9",
     "dress ada 10 12 16",
     "dye 10 violet",
     "buy violet domino for ada",
     "gossip",
-  ] {
-    _ = game.say(line)
-  }
+  ])
 
-  report = game.say("party")
+  report = say(edit game, "party")
   expect report.contains("A nod, too, to Lady Ada, a violet magician from the little rental shop:")
   expect report.contains("Jasper the actor is pleased 13 crowns +1 renown")
   expect report.contains("Lady Ada is pleased 22 crowns +2 renown")
-  _ = game.say("party anyway")
+  _ = say(edit game, "party anyway")
   expect game.season.guests.any(
     guest => guest.wish is :imitate(memory) and memory.look.wearer == :ada
   )
@@ -120,22 +114,22 @@ test "the README's first night goes as it says" {
 
 test "a customer keeps the style that the mirror gave them when the others are dressed" {
   var game = Game.new(343)
-  for line in ["dress hugo 7 12 17", "dress cora 4 11 15", "party"] { _ = game.say(line) }
+  play(edit game, ["dress hugo 7 12 17", "dress cora 4 11 15", "party"])
 
   // Kit wears Cora's cat, which half of the room will remember once everyone has come.
   forecast = "Style 3: whole disguise +3, on theme +2, seen it before -2."
   proviso = "If those who aren't dressed stay home, it will be 5."
-  expect game.say("dress kit 4 11 15").contains("{forecast} {proviso}")
-  for line in ["dress basil 1", "dress nell 2"] { _ = game.say(line) }
-  last_look = game.say("mirror kit")
+  expect say(edit game, "dress kit 4 11 15").contains("{forecast} {proviso}")
+  play(edit game, ["dress basil 1", "dress nell 2"])
+  last_look = say(edit game, "mirror kit")
   expect last_look.contains(forecast) and not last_look.contains("stay home")
 }
 
 test "each week's last column names the fashion that the next week has" (seed: u8) {
   var game = Game.new(seed)
   for party in Party.all {
-    _ = game.say("party anyway")
-    has_decree = game.say("column").ends_with(flat(column.decree(game.season.fashion)))
+    _ = say(edit game, "party anyway")
+    has_decree = say(edit game, "column").ends_with(flat(column.decree(game.season.fashion)))
     expect has_decree == (party is :regatta | :garden | :grotto)
   }
 }
@@ -155,18 +149,18 @@ test "each page answers to its own command" {
     ("mirror ada", "Lady Ada (pays 22"),
     ("waltz", "That isn't a command."),
   )
-  expect game.say(line).starts_with(start)
+  expect say(edit game, line).starts_with(start)
 }
 
 test "the column can be read again, and the last party ends the game" {
   var game = Game.new(1)
-  expect game.say("column") == "There's no column until after the first party."
+  expect say(edit game, "column") == "There's no column until after the first party."
   for _ in 0..10 {
-    expect game.say("party anyway").starts_with(game.say("column"))
+    expect say(edit game, "party anyway").starts_with(say(edit game, "column"))
   }
 
   expect not game.is_finished()
-  expect game.say("party anyway").contains("The season is over") and game.is_finished()
+  expect say(edit game, "party anyway").contains("The season is over") and game.is_finished()
 }
 
 // Ada pays 11 crowns on Tuesday, and what she wears is still in the laundry on Friday.
@@ -174,11 +168,11 @@ test "reservations become fittings once the takings are in" {
   var game = Game.new(3)
   game.season.shop.pay(40)
   for at in [0, 17] { game.season.reserve(:hugo, :regatta, at) }
-  _ = game.say("dress ada 1 9")
-  expect game.say("party anyway")
+  _ = say(edit game, "dress ada 1 9")
+  expect say(edit game, "party anyway")
     .contains("= Piece 1 was rushed for Mayor Hugo. Rushes cost 2 crowns. == Week 1, Friday")
   shop = game.season.shop
   expect "{shop.fitting(:hugo)}" == "black tophat, blue cutlass" and shop.crowns == 11 - 2
   expect shop.pieces[8].place is :laundry(_)
-  expect not game.say("column").contains("rushed")
+  expect not say(edit game, "column").contains("rushed")
 }

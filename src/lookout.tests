@@ -4,11 +4,10 @@
 import random { Rng }
 import ./game { Game }
 import ./guests { Guest }
+import ./helpers { ask, pick }
 import ./page { Page }
 import ./season { Season }
 import ./town { Party, Person, weekday }
-
-fn Game.answer(edit self, line: Str) -> Page { @respond(line) else panic("the line isn't blank") }
 
 // How a command names the customer.
 fn address(season: Season, guest: Guest) -> Text {
@@ -56,7 +55,7 @@ fn read_mirrors(edit game: Game) -> List<Mirror> {
   season = copy game.season
   season.guests
     .filter(guest => guest.is_customer() and guest.party.day >= season.tonight.day)
-    .map(guest => Mirror { guest, page: game.answer("mirror {address(season, guest)}") })
+    .map(guest => Mirror { guest, page: ask(edit game, "mirror {address(season, guest)}") })
 }
 
 // Each pair is there both ways round, since a warning about either twin names the two.
@@ -113,8 +112,6 @@ fn check_layout(answer: Page, mirrors: [Mirror]) {
   expect "{answer}".ends_with("{twins.join("\n")}\n\n{taker.page}")
   expect warnings_in(answer.lines) == twins + taker.warnings()
 }
-
-fn pick<T: Copy>(items: [T], edit rng: Rng) -> T { items[rng.below(items.size)] }
 
 fn verbs_for(season: Season, party: Party) -> (Text, Text) {
   if party == season.tonight { ("dress", "undress") } else { ("reserve", "release") }
@@ -195,7 +192,7 @@ fn watched_season(seed: Int) -> List<Text> {
     }
 
     for line in lines {
-      answer = game.answer(line)
+      answer = ask(edit game, line)
       after = read_mirrors(edit game)
       made = twins_where(after, (_, _) => true).difference(twins_where(before, (_, _) => true))
       told = twins_where(after, (mirror, warning) => mirror.is_echoed(warning, answer))

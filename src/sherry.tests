@@ -1,29 +1,9 @@
 // Suggestions, as the player meets them, mostly in season 3.
-import ./game { Game }
-import ./helpers { flat }
-
-fn Game.say(edit self, line: Str) -> Text {
-  flat(@respond(line) else panic("the line isn't blank"))
-}
-
-fn Game.till(self) -> Int { @season.shop.crowns }
-
-// Two parties lead to Tuesday of week 2, and three to its Friday. The till has 40 crowns.
-fn after_parties(count: Int) -> Game {
-  var game = Game.new(3)
-  for _ in 0..count { _ = game.say("party anyway") }
-  game
-}
-
-fn Game.expect_refusal(edit self, line: Str, reason: Str) {
-  before = copy @season
-  expect @say(line) == reason
-  expect @season.shop == before.shop and @season.guests == before.guests
-}
+import ./helpers { after_parties, ask, expect_refusal, play, say, till }
 
 test "there's nothing to suggest in week 1" {
   var game = after_parties(each(0, 1))
-  expect game.say("suggest").starts_with("There's nothing to suggest")
+  expect say(edit game, "suggest").starts_with("There's nothing to suggest")
 }
 
 test "all through week 2, it's free to list the latest looks of those praised in week 1" {
@@ -38,7 +18,7 @@ test "all through week 2, it's free to list the latest looks of those praised in
     (4, "Jasper the actor", "Jasper the actor", "Jasper the actor"),
   )
   var game = after_parties(parties)
-  expect "{game.respond("suggest") else panic("the line isn't blank")}" == """
+  expect "{ask(edit game, "suggest")}" == """
     == Last week's looks ==========================================================
     Cora the baker, at the Lamplighters' Supper:
       lacy violet tophat, violet domino, violet cape, violet tailcoat, lacy gold
@@ -52,43 +32,44 @@ test "all through week 2, it's free to list the latest looks of those praised in
       tattered green ears, green whiskers, tattered green tail, green leotard
       Can be suggested to {for_edith}.
     """
-  expect game.till() == 40
+  expect till(game) == 40
 }
 
 test "a customer isn't named under the look that they've taken, and the till doesn't matter" {
   var game = after_parties(2)
-  _ = game.say("suggest hugo cora")
-  list = game.say("suggest")
+  _ = say(edit game, "suggest hugo cora")
+  list = say(edit game, "suggest")
   expect list.contains("lacy gold wand Can be suggested to Judge Lucius. Madame Isolde, at")
-  for _ in 0..3 { _ = game.say("buy gold gown") }
-  _ = game.say("dye 1 gold")
-  expect game.till() == 0 and game.say("suggest") == list
+  for _ in 0..3 { _ = say(edit game, "buy gold gown") }
+  _ = say(edit game, "dye 1 gold")
+  expect till(game) == 0 and say(edit game, "suggest") == list
 }
 
 test "a look that nobody would take is still listed, and an earlier one is no substitute" {
-  var game = Game.new(27)
-  for _ in 0..2 { _ = game.say("party anyway") }
+  var game = after_parties(2, seed: 27)
   (model, takers) = each(
     ("Colonel Basil", "Aunt Mabel and Captain Greta."),
     ("Dr. Edith", "nobody tonight."),
     ("Aunt Mabel", "nobody tonight."),
   )
-  list = game.say("suggest")
+  list = say(edit game, "suggest")
   entry = list.cut_text("{model}, at ").1 else panic("the look is listed")
   expect entry.cut_text("Can be suggested to ").1 is some(rest) and rest.starts_with(takers)
 
-  expect game.say("who greta").contains("Aunt Mabel as a black vampire")
-  game.expect_refusal(
+  expect say(edit game, "who greta").contains("Aunt Mabel as a black vampire")
+  expect_refusal(
+    edit game,
     "suggest greta mabel",
     "Captain Greta neither saw nor read about Aunt Mabel's look from the Harbor Hop,"
       + " and so can't copy it.",
   )
-  expect game.till() == 40
+  expect till(game) == 40
 }
 
 test "no suggestion can be made on the first night" {
   var game = after_parties(0)
-  game.expect_refusal(
+  expect_refusal(
+    edit game,
     "suggest jasper cora",
     "Cora the baker wasn't praised last week. `suggest` lists those who were.",
   )
@@ -96,30 +77,30 @@ test "no suggestion can be made on the first night" {
 
 test "a suggested copy is worded, judged, reported and paid for like any other" {
   var game = after_parties(2)
-  answer = game.say("suggest hugo cora")
-  expect answer == "The sherry does its work. You have 38 crowns. {game.say("mirror hugo")}"
+  answer = say(edit game, "suggest hugo cora")
+  expect answer == "The sherry does its work. You have 38 crowns. {say(edit game, "mirror hugo")}"
   expect answer.contains(
     "I read about Cora the baker's look from the Lamplighters' Supper, and I must have it"
   )
-  expect game.say("dress hugo 1 6 9 12 16").contains("Wish granted: 56% like it")
+  expect say(edit game, "dress hugo 1 6 9 12 16").contains("Wish granted: 56% like it")
 
-  report = game.say("party anyway")
+  report = say(edit game, "party anyway")
   expect report.contains("Mayor Hugo owed a good deal to Cora the baker")
-  expect report.contains("Mayor Hugo is pleased 20 crowns") and game.till() == 58
+  expect report.contains("Mayor Hugo is pleased 20 crowns") and till(game) == 58
 }
 
 test "a customer keeps their fitting, wants the latest look, and can be talked round again" {
   var game = after_parties(2)
-  expect game.say("dress hugo 2 12 18").contains("pirate. Wish granted.")
+  expect say(edit game, "dress hugo 2 12 18").contains("pirate. Wish granted.")
 
-  answer = game.say("suggest hugo isolde")
+  answer = say(edit game, "suggest hugo isolde")
   expect answer.contains("Isolde's look from the Harbor Hop, and I must have it\": crimson tricorn")
   expect answer.contains("Wearing: blue tricorn, black tailcoat, blue cutlass.")
   expect answer.contains("WISH NOT MET: 42% like it")
 
-  expect game.say("suggest hugo edith")
+  expect say(edit game, "suggest hugo edith")
     .contains("Edith's look from the Harbor Hop, and I must have it\": tattered green ears")
-  expect game.till() == 36
+  expect till(game) == 36
 }
 
 test "a refused suggestion says why, and changes nothing" {
@@ -135,51 +116,63 @@ test "a refused suggestion says why, and changes nothing" {
     ("suggest hugo", "Say it like this: suggest [NAME MODEL]"),
     ("suggest hugo cora edith", "Say it like this: suggest [NAME MODEL]"),
   )
-  game.expect_refusal(line, reason)
+  expect_refusal(edit game, line, reason)
 }
 
 test "on Friday, a look has to be someone else's, and from last week" {
   var game = after_parties(3)
-  game.expect_refusal("suggest isolde isolde", "That's Madame Isolde's own look.")
-  game.expect_refusal(
+  expect_refusal(edit game, "suggest isolde isolde", "That's Madame Isolde's own look.")
+  expect_refusal(
+    edit game,
     "suggest jasper felix",
     "Felix the clerk wasn't praised last week. `suggest` lists those who were.",
   )
-  expect game.say("suggest isolde edith").contains("I saw Dr. Edith's look from the Harbor Hop")
-  expect game.till() == 38
+  expect say(edit game, "suggest isolde edith")
+    .contains("I saw Dr. Edith's look from the Harbor Hop")
+  expect till(game) == 38
 }
 
 test "a suggestion leaves the customer's later request and reservations alone" {
   var game = after_parties(3)
-  for line in ["reserve jasper saturday 5 15 16", "suggest jasper edith"] { _ = game.say(line) }
-  expect game.say("tonight").contains(
+  play(edit game, ["reserve jasper saturday 5 15 16", "suggest jasper edith"])
+  expect say(edit game, "tonight").contains(
     "Jasper the actor (pays 13, likes violet) \"I read about Dr. Edith's look from the Harbor Hop"
   )
 
-  week = game.say("week")
-  expect week.contains(game.say("mirror jasper saturday"))
-  expect game.say("mirror jasper saturday").contains("I mean to go as a fairy.")
+  week = say(edit game, "week")
+  expect week.contains(say(edit game, "mirror jasper saturday"))
+  expect say(edit game, "mirror jasper saturday").contains("I mean to go as a fairy.")
   expect week.contains("fairy. Wish granted.") and week.count(": ready.") == 3
 }
 
 test "one crown won't pay for the sherry" {
   var game = after_parties(2)
-  for kind in ["gown", "gown", "cape", "leotard"] { _ = game.say("buy gold {kind}") }
-  game.expect_refusal("suggest hugo cora", "You can't afford that with 1 crown.")
-  expect game.say("mirror hugo").contains("I mean to go as a pirate.")
+  for kind in ["gown", "gown", "cape", "leotard"] { _ = say(edit game, "buy gold {kind}") }
+  expect_refusal(edit game, "suggest hugo cora", "You can't afford that with 1 crown.")
+  expect say(edit game, "mirror hugo").contains("I mean to go as a pirate.")
 }
 
 test "the last two crowns will" {
   var game = after_parties(2)
-  for kind in ["gown", "tailcoat", "cape", "leotard"] { _ = game.say("buy gold {kind}") }
-  expect game.say("suggest hugo cora").starts_with("The sherry does its work. You have 0 crowns.")
+  for kind in ["gown", "tailcoat", "cape", "leotard"] { _ = say(edit game, "buy gold {kind}") }
+  expect say(edit game, "suggest hugo cora")
+    .starts_with("The sherry does its work. You have 0 crowns.")
 }
 
 // Neither Basil nor Nell reads the column, and Nell was at the Harbor Hop but not the Supper.
 test "nobody is talked into a look that they neither saw nor read about" {
   var tuesday = after_parties(2), friday = after_parties(3)
   unknown = "neither saw nor read about Cora the baker's look from the Lamplighters' Supper"
-  tuesday.expect_refusal("suggest basil cora", "Colonel Basil {unknown}, and so can't copy it.")
-  friday.expect_refusal("suggest nell cora", "Nell the florist {unknown}, and so can't copy it.")
-  expect friday.say("suggest nell edith").contains("I saw Dr. Edith's look from the Harbor Hop")
+  expect_refusal(
+    edit tuesday,
+    "suggest basil cora",
+    "Colonel Basil {unknown}, and so can't copy it.",
+  )
+  expect_refusal(
+    edit friday,
+    "suggest nell cora",
+    "Nell the florist {unknown}, and so can't copy it.",
+  )
+  expect say(edit friday, "suggest nell edith")
+    .contains("I saw Dr. Edith's look from the Harbor Hop")
 }

@@ -5,7 +5,7 @@ import random { Rng }
 import ./alterations { families }
 import ./game { Game }
 import ./garments { Color, Garment, Kind, Trim }
-import ./helpers { flat }
+import ./helpers { after_parties, ask, pick, say, till }
 import ./shop { Piece }
 import ./town { Party, Person, weekday }
 
@@ -212,8 +212,6 @@ fn Book.keep_promises(edit self) {
   }
 }
 
-fn pick<T: Copy>(items: [T], edit rng: Rng) -> T { items[rng.below(items.size)] }
-
 // Most orders name a customer, and pieces that suit them, so that many are accepted.
 fn Book.random_order(self, edit rng: Rng) -> Order {
   person = if rng.below(10) == 0 { pick(Person.all, edit rng) } else { pick(@customers, edit rng) }
@@ -257,12 +255,10 @@ fn Book.random_reservation(self, edit rng: Rng) -> Order {
 
 // Reads the mirror's forecasts, and plays on to their day without changing anything.
 fn check_forecasts(take game: Game, booking: Booking) {
-  mirror = flat(game.respond("mirror {booking.words()}") else panic("the line isn't blank"))
+  mirror = say(edit game, "mirror {booking.words()}")
   pieces = game.season.shop.pieces
   var report = ""
-  while game.season.tonight != booking.party {
-    report = flat(game.respond("party anyway") else panic("the line isn't blank"))
-  }
+  while game.season.tonight != booking.party { report = say(edit game, "party anyway") }
 
   for at, piece in pieces {
     if piece.reserved.get(booking.party) != booking.customer { continue }
@@ -272,7 +268,7 @@ fn check_forecasts(take game: Game, booking: Booking) {
       expect is_fitted and not was_rushed
     } else {
       expect mirror.contains("Piece {at + 1}, {piece.garment}: needs a rush.")
-      expect is_fitted == was_rushed and (is_fitted or game.season.shop.crowns < 2)
+      expect is_fitted == was_rushed and (is_fitted or till(game) < 2)
     }
 
     expect report.contains("{booking.customer.title} is missing piece {at + 1},") != is_fitted
@@ -298,7 +294,7 @@ fn booked_season(seed: Int, reserves: Bool = false) -> List<Order> {
         book.random_order(edit rng)
       }
 
-      _ = game.respond(order.line())
+      _ = ask(edit game, order.line())
       var draft = copy book
       {
         draft.enter(order)
@@ -306,15 +302,15 @@ fn booked_season(seed: Int, reserves: Bool = false) -> List<Order> {
         accepted.push(order)
       } catch _ {}
 
-      expect game.season.shop.pieces == book.pieces() and game.season.shop.crowns == book.till
+      expect game.season.shop.pieces == book.pieces() and till(game) == book.till
     }
 
     if plans_ahead { check_forecasts(game, pick(book.later, edit rng)) }
-    report = game.respond("party anyway") else panic("the line isn't blank")
+    report = ask(edit game, "party anyway")
     book.hold_party((party.next() else party).day)
     book.till += printed_takings(report.lines)
     book.keep_promises()
-    expect game.season.shop.pieces == book.pieces() and game.season.shop.crowns == book.till
+    expect game.season.shop.pieces == book.pieces() and till(game) == book.till
   }
 
   accepted
@@ -355,8 +351,7 @@ test "the stock book's seasons reach each kind of reservation" {
 test "Saturday's forecast comes true even if Friday's reservation lapses" {
   var lapses = 0
   for seed in 0..30 {
-    var game = Game.new(seed)
-    for _ in 0..2 { _ = game.respond("party anyway") }
+    var game = after_parties(2, seed)
     season = game.season
     late = season.customers_at(:seance).first_where(guest => guest.person.tardy) else continue
     prompt = season.customers_at(:opera).first_where(guest => not guest.person.tardy) else continue
@@ -369,11 +364,11 @@ test "Saturday's forecast comes true even if Friday's reservation lapses" {
       :reserve(saturday, numbers),
       :dress(late.person, numbers),
     ]
-    for order in orders { _ = game.respond(order.line()) }
-    for _ in 0..5 { _ = game.respond("buy gold cape") }
+    for order in orders { _ = ask(edit game, order.line()) }
+    for _ in 0..5 { _ = ask(edit game, "buy gold cape") }
     for booking in [friday, saturday] { check_forecasts(game, booking) }
 
-    _ = game.respond("party anyway")
+    _ = ask(edit game, "party anyway")
     pieces = game.season.shop.pieces
     expect pieces.count(piece => piece.reserved.has(:garden)) == 5
     lapses += pieces.count(piece => piece.place is :laundry(_))
