@@ -2,7 +2,7 @@
 import random
 import ./game { Game }
 import ./garments { Garment, are_twins }
-import ./helpers { flat, say }
+import ./helpers { buy_outfit, flat, say }
 import ./mirror { reflection }
 import ./season { Season }
 
@@ -28,9 +28,7 @@ fn nights_of_copies(seed: Int) -> List<Season> {
     for guest in season.customers_at(season.tonight) {
       model = rng.choice(season.room().looks) else panic("Grimsby's always has customers")
       stray = Garment { kind: Kind.all[rng.below(Kind.all.size)], color: :black }
-      for garment in model.outfit.garments() + [stray] {
-        season.shop.fit(guest.person, season.shop.buy(garment))
-      }
+      buy_outfit(edit season, guest, model.outfit.garments() + [stray])
     }
 
     nights.push(season)

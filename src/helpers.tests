@@ -2,7 +2,9 @@
 import random { Rng }
 import ./game { Game }
 import ./garments { Color, Garment, Kind, Outfit, Trim }
+import ./guests { Guest }
 import ./page { Page }
+import ./season { Season }
 import ./shop { Place }
 
 pub fn outfit(color: Color, kinds: [Kind], trim: Trim = :plain) -> Outfit {
@@ -18,6 +20,18 @@ pub fn paragraphs(page: Page) -> List<Text> {
 }
 
 pub fn pick<T: Copy>(items: [T], edit rng: Rng) -> T { items[rng.below(items.size)] }
+
+// Buys each garment, and fits or reserves it for the customer.
+pub fn buy_outfit(edit season: Season, customer: Guest, garments: [Garment]) {
+  for garment in garments {
+    at = season.shop.buy(garment)
+    if customer.party == season.tonight {
+      season.fit(customer.person, at)
+    } else {
+      season.reserve(customer.person, customer.party, at)
+    }
+  }
+}
 
 // A game in which nobody has been dressed, so the till still has 40 crowns. Two parties lead to
 // Tuesday of week 2, and three to its Friday.

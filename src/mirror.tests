@@ -1,6 +1,6 @@
 import random
 import ./garments { Garment, Trim }
-import ./helpers { flat, outfit }
+import ./helpers { buy_outfit, flat, outfit }
 import ./memory { Source }
 import ./town { Person }
 import ./wishes { Wish }
@@ -34,7 +34,7 @@ test "a twin from Grimsby's is only a rumor until the player buys gossip" (seed:
   guest = season.customers_at(:supper)[0]
   other = season.guests_at(:supper)[2]
   theirs = other.from_rival else panic("the supper has two customers")
-  for garment in theirs.garments() { season.shop.fit(guest.person, season.shop.buy(garment)) }
+  buy_outfit(edit season, guest, theirs.garments())
   rumor = dressed(edit season, guest, [])
   expect rumor.contains("Careful: {other.person.title}") and not rumor.contains("TWINS")
   season.buy_gossip()
@@ -67,9 +67,7 @@ test "the mirror's alarm begins where twins do" {
   var near_copy = outfit(:black, [:hood, :veil, :wings, :gown])
   near_copy.put_on(Garment { kind: :wand, color: :black, trim })
   for at, worn in [near_copy, outfit(:black, [:tophat, :fangs, :cape, :gown, :wand])] {
-    for garment in worn.garments() {
-      season.shop.fit(customers[at].person, season.shop.buy(garment))
-    }
+    buy_outfit(edit season, customers[at], worn.garments())
   }
 
   expect flat(reflection(season, customers[0])).contains("{warning} {customers[1].person.title}.")
@@ -92,7 +90,7 @@ test "without gossip, the mirror tells only what a glance would, even of a twin"
     guest = season.customers_at(:supper)[0]
     other = season.guests_at(:supper)[2]
     theirs = other.from_rival else panic("the supper has two customers")
-    for garment in theirs.garments() { season.shop.fit(guest.person, season.shop.buy(garment)) }
+    buy_outfit(edit season, guest, theirs.garments())
 
     // The customer tries that same outfit with each piece from the rack in turn.
     for number in 1..=18 {
@@ -115,7 +113,7 @@ test "the mirror allows for what the customer has seen" {
   witness = season.past[0].looks[0].wearer
   seen = season.past[0].looks[1]
   guest = Guest { person: witness, party: :regatta, wish: :novelty, from_rival: none }
-  for garment in seen.outfit.garments() { season.shop.fit(witness, season.shop.buy(garment)) }
+  buy_outfit(edit season, guest, seen.outfit.garments())
   text = dressed(edit season, guest, [])
   expect recognize(seen.outfit) is :whole(_)
   expect text.contains(
@@ -148,9 +146,7 @@ test "the style in the mirror is the style on the night" (seed: Int) {
     for guest in season.customers_at(season.tonight) {
       seen = season.past.flat_map(evening => copy evening.looks)
       look = Look { ..seen[rng.below(seen.size)], wearer: guest.person }
-      for garment in look.outfit.garments() {
-        season.shop.fit(guest.person, season.shop.buy(garment))
-      }
+      buy_outfit(edit season, guest, look.outfit.garments())
 
       // The player might say `party anyway` at this point.
       text = flat(reflection(season, guest))
@@ -173,9 +169,7 @@ test "the mirror says nothing of Grimsby's before the day, even after gossip" (s
   guest = season.customers_at(:regatta)[0]
   other = season.guests_at(each(Party.supper, Party.regatta))[3]
   theirs = other.from_rival else panic("neither party has four customers")
-  for garment in theirs.garments() {
-    season.reserve(guest.person, :regatta, season.shop.buy(garment))
-  }
+  buy_outfit(edit season, guest, theirs.garments())
 
   text = flat(reflection(season, guest))
   expect not text.contains("Careful") and not text.contains("% like")
@@ -190,9 +184,7 @@ test "a reserved look is stale if half of its own party's guests remember it so 
   guest = season.customers_at(:garden)[0]
   for seen in season.past[1].looks {
     var draft = copy season
-    for garment in seen.outfit.garments() {
-      draft.reserve(guest.person, :garden, draft.shop.buy(garment))
-    }
+    buy_outfit(edit draft, guest, seen.outfit.garments())
 
     reminded = season.guests_at(:garden).filter(other => {
       memory.reminder(other.person, season.past, seen.outfit) is not none

@@ -5,6 +5,7 @@ import ./disguises { Disguise }
 import ./fashion { Fashion }
 import ./garments { Color, Garment, Outfit, Slot, Trim, fancy_trims, resemblance }
 import ./guests { Guest }
+import ./helpers { buy_outfit }
 import ./memory { Look, memories }
 import ./receipts { Receipt, Verdict }
 import ./season { Season }
@@ -175,9 +176,7 @@ fn refereed_season(seed: Int) -> (List<Receipt>, Int) {
     expect season.customers_at(party).size == party.customers + extra
     busy_parties += extra
     for guest in season.customers_at(party) {
-      for garment in sketch(season, guest, care, edit rng) {
-        season.shop.fit(guest.person, season.shop.buy(garment))
-      }
+      buy_outfit(edit season, guest, sketch(season, guest, care, edit rng))
     }
 
     night = Night.of(season)
