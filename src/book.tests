@@ -1,6 +1,6 @@
 // The reservation book, as the player meets it in season 3.
 import ./game { Game }
-import ./helpers { after_parties, expect_refusal, numbers_at, play, say, till }
+import ./helpers { after_parties, ask, expect_notices, expect_refusal, numbers_at, play, say, till }
 
 test "a piece that a prompt customer wears on Tuesday is fitted free on Friday" {
   var game = Game.new(3)
@@ -162,4 +162,27 @@ test "reserved outfits can be twins, and a piece is taken with a notice" {
   expect say(edit game, "mirror jasper saturday").contains("Looks like half a fairy.")
   expect say(edit game, "rack").ends_with("21 green wand")
   expect say(edit game, "reserve basil saturday 5 15").count("who is left with nothing.") == 2
+}
+
+test "a piece that's bought for a later party is answered with just the bill and the mirror" {
+  var game = Game.new(3)
+  _ = say(edit game, "reserve hugo friday 2 12 18")
+  answer = "{ask(edit game, "buy blue eyepatch for hugo friday")}"
+  mirror = ask(edit game, "mirror hugo friday")
+  expect answer == "Bought piece 19: blue eyepatch. You have 37 crowns.\n\n{mirror}"
+  expect not answer.contains("Reserved for Mayor Hugo on Friday.")
+}
+
+test "a piece is only taken from a customer of the same party" {
+  var game = after_parties(2)
+  play(edit game, ["dress hugo 9", "reserve nell friday 9", "reserve basil saturday 9"])
+  expect_notices(edit game, "dress basil 9", "basil", ["You take piece 9 back from Mayor Hugo."])
+  expect_notices(edit game, "reserve jasper friday 9", "jasper friday", [
+    "You take piece 9 back from Nell the florist, who is left with nothing.",
+  ])
+
+  play(edit game, ["undress basil", "release basil saturday"])
+  var untouched = after_parties(2)
+  expect say(edit game, "rack") == say(edit untouched, "rack")
+    .replace("9 black cape", "9 black cape reserved for Jasper the actor, Friday")
 }

@@ -163,6 +163,17 @@ test "the column can be read again, and the last party ends the game" {
   expect say(edit game, "party anyway").contains("The season is over") and game.is_finished()
 }
 
+test "a season in which nobody is dressed ends far short of the lease" {
+  var game = after_parties(10)
+  report = say(edit game, "party anyway")
+  expect not report.contains("Now in fashion") and not report.contains("As for next week")
+  expect report.contains(
+    "You finish with 40 crowns and -66 renown."
+      + " Mothers mention you to children who won't get dressed."
+      + " You are 360 crowns short of the lease."
+  )
+}
+
 // Ada pays 11 crowns on Tuesday, and what she wears is still in the laundry on Friday.
 test "reservations become fittings once the takings are in" {
   var game = Game.new(3)

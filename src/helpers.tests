@@ -59,6 +59,12 @@ pub fn expect_refusal(edit game: Game, line: Str, reason: Str) {
   expect game.season.shop == before.shop and game.season.guests == before.guests
 }
 
+// The answer is just these lines, and then the customer's mirror.
+pub fn expect_notices(edit game: Game, line: Str, customer: Str, notices: [Str]) {
+  answer = ask(edit game, line)
+  expect "{answer}" == "{notices.join("\n")}\n\n{ask(edit game, "mirror {customer}")}"
+}
+
 pub fn till(game: Game) -> Int { game.season.shop.crowns }
 
 pub fn numbers_at(game: Game, place: Place) -> List<Int> {

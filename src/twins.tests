@@ -1,17 +1,11 @@
 // Twins that a command makes of someone whose mirror it doesn't show.
 import ./game { Game }
-import ./helpers { after_parties, ask, play, say, till }
+import ./helpers { after_parties, expect_notices, play, say, till }
 
 fn buy_for(edit game: Game, customer: Str, pieces: [Str]) {
   for piece in pieces {
     expect say(edit game, "buy {piece} for {customer}").starts_with("Bought")
   }
-}
-
-// The answer is just these lines, and then the customer's mirror.
-fn expect_notices(edit game: Game, line: Str, customer: Str, notices: [Str]) {
-  answer = ask(edit game, line)
-  expect "{answer}" == "{notices.join("\n")}\n\n{ask(edit game, "mirror {customer}")}"
 }
 
 // Hugo's cape is all that keeps him from being Lucius's twin.
