@@ -8,6 +8,7 @@ import ./guests { Guest }
 import ./handbook
 import ./mirror
 import ./page { Page, crowns, in_prose }
+import ./refusals { Mistake }
 import ./reservations { Clash, hand_over_all, is_always_back }
 import ./screens
 import ./season { Season }
@@ -71,8 +72,6 @@ spec fn nothing_comes_or_goes(before: Shop, after: Shop) -> Bool {
   }
 }
 
-data Declined { reason: Text }
-
 pub fn Game.new(seed: Int) -> Game { Game { season: Season.new(seed) } }
 
 pub fn Game.is_finished(self) -> Bool { @has_quit or @season.is_over }
@@ -88,12 +87,11 @@ pub fn Game.respond(edit self, line: Str) -> Page? {
   command = try (parse(line) catch e { return Page.of(e.advice) })
   @obey(command) catch e {
     return Page.of(match e {
-      Declined(declined) => declined.reason
-      Refusal(refusal) => @explain(refusal)
-      Clash(clash) => explain_clash(clash)
-      Rebuff(rebuff) => explain_rebuff(rebuff)
-      Objection(:no_change) => "It's like that already."
-      Objection(:unrelated(from, to)) => "There's no way to recut {from.name} into {to.name}."
+      Mistake(mistake) => refusals.explain_mistake(mistake)
+      Refusal(refusal) => refusals.explain_refusal(refusal, @season.shop)
+      Clash(clash) => refusals.explain_clash(clash)
+      Rebuff(rebuff) => refusals.explain_rebuff(rebuff)
+      Objection(objection) => refusals.explain_objection(objection)
     })
   }
 }
@@ -180,20 +178,17 @@ fn Game.show(self, view: View) -> Page {
 
 fn Game.customer(self, person: Person) -> Guest {
   @season.customers_at(@season.tonight).first_where(guest => guest.person == person)
-    else fail Declined { reason: "{person.title} isn't one of tonight's customers." }
+    else fail Mistake.not_customer_tonight(person)
 }
 
 fn Game.later_customer(self, person: Person, day: Weekday) -> Guest {
-  party = @season.tonight.later_on(day)
-    else fail Declined { reason: "{day.title} isn't the day of a later party this week." }
+  party = @season.tonight.later_on(day) else fail Mistake.no_later_party(day)
   @season.customers_at(party).first_where(guest => guest.person == person)
-    else fail Declined { reason: "{person.title} isn't one of {day.title}'s customers." }
+    else fail Mistake.not_customer_on(person, day)
 }
 
 fn Game.position(self, number: Int) -> Size {
-  if not 1 <= number <= @season.shop.pieces.size {
-    fail Declined { reason: "There's no piece {number}." }
-  }
+  if not 1 <= number <= @season.shop.pieces.size { fail Mistake.no_such_piece(number) }
 
   number - 1
 }
@@ -201,9 +196,7 @@ fn Game.position(self, number: Int) -> Size {
 // One command can't name two pieces for the same slot.
 fn choose(edit chosen: Map<Slot, Int>, slot: Slot, number: Int) {
   earlier = chosen.get_or_insert(slot, number)
-  if earlier != number {
-    fail Declined { reason: "Pieces {earlier} and {number} are both for the {slot.name}." }
-  }
+  if earlier != number { fail Mistake.same_slot(earlier, number, slot) }
 }
 
 fn Game.dress(edit self, person: Person, numbers: [Int]) -> Page {
@@ -244,9 +237,7 @@ fn Game.undress(edit self, person: Person, numbers: [Int]) -> Page {
 
   guest = @customer(person)
   pieces = numbers.map(number => @season.shop.pieces[@position(number)])
-  if pieces.any(piece => piece.place != :fitted(person)) {
-    fail Declined { reason: "You can only take off what {person.title} is wearing." }
-  }
+  if pieces.any(piece => piece.place != :fitted(person)) { fail Mistake.not_wearing(person) }
 
   for slot in Slot.all {
     if numbers.is_empty() or pieces.any(piece => piece.garment.kind.slot == slot) {
@@ -291,7 +282,7 @@ fn Game.release(edit self, guest: Guest, numbers: [Int]) -> Page {
   named = Set.of(numbers.map(number => @position(number)))
   for at in named {
     if not @season.shop.pieces[at].is_reserved(guest.person, guest.party) {
-      fail Declined { reason: "Piece {at + 1} isn't reserved for {guest.name_and_day()}." }
+      fail Mistake.not_reserved(at, guest.person, guest.party)
     }
   }
 
@@ -434,8 +425,7 @@ fn Game.hold_party(edit self, is_forced: Bool) -> Page {
   waiting =
     @season.customers_at(party).filter(guest => @season.shop.fitting(guest.person).is_empty())
   if not is_forced and not waiting.is_empty() {
-    names = in_prose(waiting.map(guest => "{guest.person.title}"))
-    fail Declined { reason: "{names} would have to stay home. To allow that, say `party anyway`." }
+    fail Mistake.undressed(waiting.map(guest => guest.person))
   }
 
   var page = column.review(@season.room(), @season.guests_at(party), @season.past)
@@ -479,35 +469,4 @@ fn Game.hold_party(edit self, is_forced: Bool) -> Page {
   page.append(screens.rushes_and_lapses(handovers))
   page.append(if @season.is_over { screens.ending(@season) } else { screens.tonight(@season) })
   page
-}
-
-fn Game.explain(self, refusal: Refusal) -> Text {
-  match refusal {
-    :too_dear(_) => "You can't afford that with {crowns(@season.shop.crowns)}."
-    :away(at) => "{@locate(at)} It has to be back and clean first."
-    :not_in_laundry(at) => "{@locate(at)} Only a piece in the laundry can be rushed."
-  }
-}
-
-fn explain_clash(clash: Clash) -> Text {
-  """
-    Piece {clash.at + 1} would be out with {clash.wearer.title} until {weekday(clash.due)}, too late
-    for {clash.customer.title} on {weekday(clash.party.day)}. They can't both have it.
-    """
-}
-
-fn explain_rebuff(rebuff: Rebuff) -> Text {
-  match rebuff {
-    :not_praised(model) => "{model.title} wasn't praised last week. `suggest` lists those who were."
-    :own_look(customer) => "That's {customer.title}'s own look."
-    :unheard_of(customer, offer) => """
-      {customer.title} neither saw nor read about {offer.look.wearer.title}'s look from
-      {offer.party.title}, and so can't copy it.
-      """
-    :already_wanted(customer) => "{customer.title} is already asking for that very look."
-  }
-}
-
-fn Game.locate(self, at: Size) -> Text {
-  "Piece {at + 1} is {screens.whereabouts(@season.shop.pieces[at].place)}."
 }
