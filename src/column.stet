@@ -51,6 +51,8 @@ fn quip(lines: [Text], party: Party, item: Int = 0) -> Str {
   lines[(Int(party) + item) % lines.size]
 }
 
+pub fn none_yet() -> Page { Page.of("There's no column until after the first party.") }
+
 // `past` is the evenings before this one.
 pub fn review(room: Room, guests: [Guest], past: [Evening]) -> Page {
   claim every place, look in room.praised(past) {

@@ -9,6 +9,7 @@ import ./handbook
 import ./mirror
 import ./page { Page, crowns, in_prose }
 import ./refusals { Mistake }
+import ./reports { Loss }
 import ./reservations { Clash, hand_over_all, is_always_back }
 import ./screens
 import ./season { Season }
@@ -132,20 +133,26 @@ fn Game.carry_out(edit self, command: Command) -> Page {
     :mirror_ahead(person, day) => mirror.reflection(@season, @later_customer(person, day))
     :buy(garment, customer) => {
       at = @season.shop.buy(garment)
-      if customer is some(person) { @season.fit(@customer(person).person, at) }
-      @report_work("Bought", at)
+      var page = reports.bought(@season.shop, at)
+      if customer is some(person) {
+        guest = @customer(person)
+        @season.fit(person, at)
+        page.append(mirror.reflection(@season, guest))
+      }
+
+      page
     }
     :buy_ahead(garment, person, day) => {
       guest = @later_customer(person, day)
       at = @season.shop.buy(garment)
-      var page = @report_work("Bought", at)
+      var page = reports.bought(@season.shop, at)
       page.append(@reserve(guest, [at + 1]))
       page
     }
     :alter(number, alteration) => {
       at = @position(number)
       @season.shop.alter(at, alteration)
-      @report_work("Altered", at)
+      reports.altered(@season, at)
     }
     :rush(numbers) => @rush(numbers)
     :gossip => {
@@ -156,7 +163,7 @@ fn Game.carry_out(edit self, command: Command) -> Page {
     :party(is_forced) => @hold_party(is_forced)
     :quit => {
       @has_quit = true
-      Page.of("You put up the shutters.")
+      reports.closed()
     }
   }
 }
@@ -167,7 +174,7 @@ fn Game.show(self, view: View) -> Page {
     :week => screens.week(@season)
     :rack => screens.rack(@season)
     :suggest => screens.offers(@season)
-    :column => @latest_column else Page.of("There's no column until after the first party.")
+    :column => @latest_column else column.none_yet()
     :calendar => handbook.calendar()
     :catalog => handbook.catalog()
     :disguises => handbook.disguises()
@@ -208,7 +215,7 @@ fn Game.dress(edit self, person: Person, numbers: [Int]) -> Page {
   }
 
   guest = @customer(person)
-  var page = Page.new(), chosen = Map<Slot, Int>(), losers = List<Person>()
+  var chosen = Map<Slot, Int>(), losses = List<Loss>()
   for done, number in numbers {
     invariant nothing_comes_or_goes(old @season.shop, @season.shop)
     invariant every fitted in numbers[..done] {
@@ -220,16 +227,13 @@ fn Game.dress(edit self, person: Person, numbers: [Int]) -> Page {
     at = @position(number)
     choose(edit chosen, @season.shop.pieces[at].garment.kind.slot, number)
     if @season.shop.pieces[at].place is :fitted(other) and other != person {
-      page.say("You take piece {number} back from {other.title}.")
-      losers.push(other)
+      losses.push(Loss { number, customer: other })
     }
 
     @season.fit(person, at)
   }
 
-  for line in mirror.twins_left(@season, guest.party, losers) { page.say(line) }
-  page.append(mirror.reflection(@season, guest))
-  page
+  reports.given(@season, guest, losses)
 }
 
 fn Game.undress(edit self, person: Person, numbers: [Int]) -> Page {
@@ -252,28 +256,18 @@ fn Game.reserve(edit self, guest: Guest, numbers: [Int]) -> Page {
   proved require @season.serves_later(guest.person, guest.party)
   claim nothing_comes_or_goes(old @season.shop, @season.shop)
 
-  var chosen = Map<Slot, Int>(), taken = List<(Int, Person)>()
+  var chosen = Map<Slot, Int>(), losses = List<Loss>()
   for number in numbers {
     at = @position(number)
     choose(edit chosen, @season.shop.pieces[at].garment.kind.slot, number)
     if @season.shop.pieces[at].reserved.get(guest.party) is some(other) and other != guest.person {
-      taken.push((number, other))
+      losses.push(Loss { number, customer: other })
     }
 
     @season.reserve(guest.person, guest.party, at)
   }
 
-  var page = Page.new()
-  for (number, other) in taken {
-    outfit = @season.shop.reserved_outfit(other, guest.party)
-    left = if outfit.is_empty() { "with nothing" } else { at_a_glance(outfit) }
-    page.say("You take piece {number} back from {other.title}, who is left {left}.")
-  }
-
-  losers = taken.map(((_, other)) => other)
-  for line in mirror.twins_left(@season, guest.party, losers) { page.say(line) }
-  page.append(mirror.reflection(@season, guest))
-  page
+  reports.given(@season, guest, losses)
 }
 
 fn Game.release(edit self, guest: Guest, numbers: [Int]) -> Page {
@@ -323,7 +317,7 @@ fn Game.rush(edit self, numbers: [Int]) -> Page {
     @season.shop.rush(@position(number))
   }
 
-  Page.of("Cleaned, and back on the rack. You have {crowns(@season.shop.crowns)}.")
+  reports.rushed(@season.shop)
 }
 
 fn Game.suggest(edit self, person: Person, model: Person) -> Page {
@@ -353,25 +347,7 @@ fn Game.suggest(edit self, person: Person, model: Person) -> Page {
   }
 
   @season.suggest(@customer(person), model)
-  var page = Page.of("The sherry does its work. You have {crowns(@season.shop.crowns)}.")
-  page.append(mirror.reflection(@season, @customer(person)))
-  page
-}
-
-// Describes a piece that was just bought or altered, and the outfits that it's part of.
-fn Game.report_work(self, verb: Str, at: Size) -> Page {
-  piece = @season.shop.pieces[at]
-  var page =
-    Page.of("{verb} piece {at + 1}: {piece.garment}. You have {crowns(@season.shop.crowns)}.")
-  if piece.place is :fitted(person) { page.append(mirror.reflection(@season, @customer(person))) }
-  for guest in @season.guests {
-    if not piece.is_reserved(guest.person, guest.party) { continue }
-    status = mirror.wish_status(@season, guest, @season.outfit_of(guest))
-    page.append(Page.of("Reserved for {guest.name_and_day()}. {status}"))
-    for warning in mirror.warnings(@season, guest) { page.say("{warning}", indent: 2) }
-  }
-
-  page
+  reports.persuaded(@season, @customer(person))
 }
 
 // The day of the next party, with the takings in and its reservations yet to be fitted.
@@ -464,9 +440,5 @@ fn Game.hold_party(edit self, is_forced: Bool) -> Page {
 
   if party.ends_week() and not @season.is_over { page.append(column.decree(@season.fashion)) }
   @latest_column = page
-
-  page.append(screens.takings(receipts))
-  page.append(screens.rushes_and_lapses(handovers))
-  page.append(if @season.is_over { screens.ending(@season) } else { screens.tonight(@season) })
-  page
+  reports.party_held(@season, page, receipts, handovers)
 }

@@ -75,6 +75,14 @@ pub fn reflection(season: Season, guest: Guest) -> Page {
   page
 }
 
+// Just the wish and the warnings from a later party's mirror.
+pub fn reservation_summary(season: Season, guest: Guest) -> Page {
+  status = wish_status(season, guest, season.outfit_of(guest))
+  var page = Page.of("Reserved for {guest.name_and_day()}. {status}")
+  for warning in warnings(season, guest) { page.say("{warning}", indent: 2) }
+  page
+}
+
 // Whether a look is stale depends on who comes, so this counts customers who are yet to be dressed.
 fn style_forecast(season: Season, party: Party, look: Look) -> Text {
   room = season.room_at(party)
@@ -88,7 +96,7 @@ fn style_forecast(season: Season, party: Party, look: Look) -> Text {
   "{forecast} If those who aren't dressed stay home, it will be {as_things_stand}."
 }
 
-pub fn wish_status(season: Season, guest: Guest, outfit: Outfit) -> Text {
+fn wish_status(season: Season, guest: Guest, outfit: Outfit) -> Text {
   is_granted = guest.wish.is_granted(outfit, guest.person, season.past)
   status = if is_granted { "Wish granted" } else { "WISH NOT MET" }
   if guest.wish is :imitate(memory) {
