@@ -72,7 +72,7 @@ fn play(seed: Int, tries: Int) -> Season {
       season = best
     }
 
-    _ = season.hold_party()
+    _ = season.pass_night()
   }
 
   season

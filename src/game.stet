@@ -10,7 +10,9 @@ import ./mirror
 import ./page { Page, crowns, in_prose }
 import ./refusals { Mistake }
 import ./reports { Loss }
-import ./reservations { Clash, hand_over_all, is_always_back }
+import ./reservations {
+  Clash, bears_out_forecasts, fits_calendar, forecasts_come_true, hand_over_all, is_always_back,
+}
 import ./screens
 import ./season { Season }
 import ./shop { Piece, Refusal, Shop }
@@ -29,9 +31,7 @@ pub type Game { pub readonly season: Season, latest_column: Page? = none, has_qu
   // A reserved piece is back from every earlier wearer by its day.
   claim @season.can_keep_promises()
   // The forecast relies on this.
-  claim every piece in @season.shop.pieces {
-    reservations.fits_calendar(piece.place, @season.tonight)
-  }
+  claim every piece in @season.shop.pieces { fits_calendar(piece.place, @season.tonight) }
   // No command, now or added later, gets a piece back early or skips the laundry unpaid.
   claim every method { keeps_pieces_away(old @season, @season) }
   // Only a party changes what the town remembers, or puts money in the till.
@@ -353,7 +353,7 @@ fn Game.suggest(edit self, person: Person, model: Person) -> Page {
 // The day of the next party, with the takings in and its reservations yet to be fitted.
 spec fn next_morning(season: Season) -> Season {
   var next = season
-  _ = next.hold_party()
+  _ = next.pass_night()
   next
 }
 
@@ -378,7 +378,7 @@ fn Game.hold_party(edit self, is_forced: Bool) -> Page {
   claim if succeeds {
     every at, piece in old @season.shop.pieces {
       morning = next_morning(old @season).shop.pieces[at].place
-      reservations.bears_out_forecasts(
+      bears_out_forecasts(
         piece,
         morning,
         @season.shop.pieces[at],
@@ -397,48 +397,58 @@ fn Game.hold_party(edit self, is_forced: Bool) -> Page {
     }
   }
 
+  if not is_forced { @check_all_dressed() }
+
+  // The column has to be written first. It goes by the fittings, the guests, the fashion and the
+  // earlier evenings, and passing the night can change all of those.
   party = @season.tonight
-  waiting =
-    @season.customers_at(party).filter(guest => @season.shop.fitting(guest.person).is_empty())
-  if not is_forced and not waiting.is_empty() {
-    fail Mistake.undressed(waiting.map(guest => guest.person))
-  }
-
-  var page = column.review(@season.room(), @season.guests_at(party), @season.past)
-  receipts = @season.hold_party()
-  prove reservations.has_no_fittings(@season.shop)
-  prove every piece in @season.shop.pieces {
-    every later, customer in piece.reserved {
-      later == @season.tonight or @season.serves_later(customer, later)
-    }
-  }
-
-  spec morning = @season.shop.pieces
+  var review = column.review(@season.room(), @season.guests_at(party), @season.past)
+  receipts = @season.pass_night()
+  spec morning = @season
   handovers = hand_over_all(edit @season.shop, @season.tonight)
+  proof reservations_survive_the_night(old @season, morning, @season.shop)
 
-  // Only reservations have been fitted, and those were for tonight's customers.
-  prove every at, piece in @season.shop.pieces {
+  // Its last item has to wait until the night has set the new fashion.
+  if party.ends_week() and not @season.is_over { review.append(column.decree(@season.fashion)) }
+  @latest_column = review
+  reports.party_held(@season, review, receipts, handovers)
+}
+
+fn Game.check_all_dressed(self) {
+  customers = @season.customers_at(@season.tonight)
+  waiting = customers.filter(guest => @season.shop.fitting(guest.person).is_empty())
+  if not waiting.is_empty() { fail Mistake.undressed(waiting.map(guest => guest.person)) }
+}
+
+// Why a Game's claims about its pieces hold again in `shop`, once the morning's handovers are done.
+proof fn reservations_survive_the_night(eve: Season, morning: Season, shop: Shop) {
+  require morning.tonight == (eve.tonight.next() else eve.tonight)
+  require eve.shop.pieces.size == morning.shop.pieces.size == shop.pieces.size
+  require eve.can_keep_promises()
+  require every piece in eve.shop.pieces {
+    fits_calendar(piece.place, eve.tonight)
+      and every party, customer in piece.reserved { eve.serves_later(customer, party) }
+  }
+
+  require every at, piece in morning.shop.pieces {
+    reservations.is_next_morning(eve.shop.pieces[at], piece, eve.tonight, morning.tonight)
+      and (reservations.is_handed_over(piece, shop.pieces[at], morning.tonight, true)
+        or reservations.is_handed_over(piece, shop.pieces[at], morning.tonight, false))
+  }
+
+  claim every at, was in eve.shop.pieces {
+    now = shop.pieces[at]
+    bears_out_forecasts(was, morning.shop.pieces[at].place, now, eve.tonight, morning.tonight)
+      and is_always_back(now, morning.tonight)
+      and fits_calendar(now.place, morning.tonight)
+  } by {
+    forecasts_come_true(was, morning.shop.pieces[at], shop.pieces[at], eve.tonight, morning.tonight)
+  }
+
+  // Only reservations have been fitted, and those were for the new day's customers.
+  claim every at, piece in shop.pieces {
     if piece.place is :fitted(customer) {
-      (old @season.shop.pieces)[at].is_reserved(customer, @season.tonight)
+      eve.shop.pieces[at].is_reserved(customer, morning.tonight)
     }
   }
-
-  prove every at, was in old @season.shop.pieces {
-    now = @season.shop.pieces[at]
-    reservations.bears_out_forecasts(was, morning[at].place, now, party, @season.tonight)
-      and is_always_back(now, @season.tonight)
-      and reservations.fits_calendar(now.place, @season.tonight)
-  } by {
-    reservations.forecasts_come_true(
-      was,
-      morning[at],
-      @season.shop.pieces[at],
-      party,
-      @season.tonight,
-    )
-  }
-
-  if party.ends_week() and not @season.is_over { page.append(column.decree(@season.fashion)) }
-  @latest_column = page
-  reports.party_held(@season, page, receipts, handovers)
 }

@@ -32,7 +32,7 @@ fn nights_of_copies(seed: Int) -> List<Season> {
     }
 
     nights.push(season)
-    _ = season.hold_party()
+    _ = season.pass_night()
   }
 
   nights

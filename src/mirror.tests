@@ -108,7 +108,7 @@ test "without gossip, the mirror tells only what a glance would, even of a twin"
 
 test "the mirror allows for what the customer has seen" {
   var season = Season.new(1)
-  _ = season.hold_party()
+  _ = season.pass_night()
   season.shop.earn(100)
   witness = season.past[0].looks[0].wearer
   seen = season.past[0].looks[1]
@@ -140,7 +140,7 @@ fn figure_after(label: Str, text: Str) -> Int? {
 test "the style in the mirror is the style on the night" (seed: Int) {
   var season = Season.new(seed), rng = random.new(seed)
   season.shop.earn(10_000)
-  _ = season.hold_party()
+  _ = season.pass_night()
   while season.tonight.week() <= 2 {
     var forecasts = Map<Look, Text>()
     for guest in season.customers_at(season.tonight) {
@@ -159,7 +159,7 @@ test "the style in the mirror is the style on the night" (seed: Int) {
       expect figure_after("Style ", forecast) == season.room().style_of(look, season.past)
     }
 
-    _ = season.hold_party()
+    _ = season.pass_night()
   }
 }
 
@@ -180,7 +180,7 @@ test "the mirror says nothing of Grimsby's before the day, even after gossip" (s
 test "a reserved look is stale if half of its own party's guests remember it so far" (seed: u8) {
   var season = Season.new(seed)
   season.shop.earn(10_000)
-  for _ in 0..2 { _ = season.hold_party() }
+  for _ in 0..2 { _ = season.pass_night() }
   guest = season.customers_at(:garden)[0]
   for seen in season.past[1].looks {
     var draft = copy season

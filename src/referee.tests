@@ -185,7 +185,7 @@ fn refereed_season(seed: Int) -> (List<Receipt>, Int) {
     }
 
     due = night.receipts()
-    expect season.hold_party() == due
+    expect season.pass_night() == due
     receipts.extend(due)
     expect season.shop.crowns == night.season.shop.crowns + due.sum(paid => paid.crowns)
     expect season.renown == receipts.sum(paid => paid.renown)

@@ -16,7 +16,7 @@ test "each night's page gives the theme and the fashion that it will be judged b
     [first, second, third] = season.tonight.theme else panic("each theme has three disguises")
     expect flat(tonight(season))
       .contains("Theme: {first.name}, {second.name} or {third.name}. In fashion: {season.fashion}.")
-    _ = season.hold_party()
+    _ = season.pass_night()
   }
 
   expect season.fashion.color is not none
@@ -33,7 +33,7 @@ test "gossip shows the pieces from Grimsby's" {
 test "the week shows only the parties still to come" {
   var season = Season.new(1)
   expect flat(week(season)).starts_with("== Booked for Friday: the Harbor Hop")
-  _ = season.hold_party()
+  _ = season.pass_night()
   expect flat(week(season)) == "Tonight's is the last party of the week."
 }
 
@@ -41,13 +41,13 @@ test "a guest's page lists what they saw" {
   var season = Season.new(1)
   guest = season.guests_at(:supper)[2].person
   expect not flat(who(season, guest)).contains("Supper")
-  _ = season.hold_party()
+  _ = season.pass_night()
   expect flat(who(season, guest)).contains("Was at the Lamplighters' Supper: {guest.title} as")
 }
 
 test "a reader's page lists just the looks that were praised" {
   var season = Season.new(1)
-  _ = season.hold_party()
+  _ = season.pass_night()
   evening = season.past[0]
   absent = Person.all.filter(person => not evening.was_attended_by(person))
   expect not evening.praised.is_empty()
@@ -80,7 +80,7 @@ test "a copy from Grimsby's is listed with its model" {
       copies += 1
     }
 
-    _ = season.hold_party()
+    _ = season.pass_night()
   }
 
   expect copies > 0
@@ -122,7 +122,7 @@ test "the rack gives each reservation a line, and the longest fits a terminal" {
 
 test "the week totals each party's own rushes" {
   var season = Season.new(3)
-  for _ in 0..2 { _ = season.hold_party() }
+  for _ in 0..2 { _ = season.pass_night() }
   expect not flat(week(season)).contains("Rushes")
   for at in [4, 12] { season.reserve(:nell, :opera, at) }
   for at in [4, 15] { season.reserve(:jasper, :garden, at) }

@@ -227,8 +227,9 @@ pub fn Season.outfit_of(self, guest: Guest) -> Outfit {
   @shop.reserved_outfit(guest.person, guest.party)
 }
 
-// Holds tonight's party, and moves on to the day of the next.
-pub fn Season.hold_party(edit self) -> List<Receipt> {
+// Judges tonight's party, takes its fees, and moves on to the morning of the next. That day's
+// reservations are left unfitted, for `reservations.hand_over_all`.
+pub fn Season.pass_night(edit self) -> List<Receipt> {
   require not @is_over
 
   // The evening is remembered as it was.
