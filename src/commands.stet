@@ -15,18 +15,17 @@ pub type View =
   | rules
   | help
 
+// A customer at a party, as the player names them. With no day, the party is tonight's.
+pub data Customer { person: Person, day: Weekday? = none }
+
 // Pieces are given by their numbers on the rack, which begin at 1.
 pub type Command =
   | show(View)
   | who(Person)
-  | mirror(Person)
-  | dress(Person, numbers: List<Int>)
-  | undress(Person, numbers: List<Int>)  // With no numbers, it takes off everything.
-  | buy(Garment, customer: Person?)
-  | reserve(Person, Weekday, numbers: List<Int>)
-  | release(Person, Weekday, numbers: List<Int>)  // With no numbers, it cancels everything.
-  | mirror_ahead(Person, Weekday)
-  | buy_ahead(Garment, Person, Weekday)
+  | mirror(Customer)
+  | give(Customer, numbers: List<Int>)       // `dress` or `reserve`
+  | take_back(Customer, numbers: List<Int>)  // `undress` or `release`
+  | buy(Garment, customer: Customer?)
   | alter(number: Int, Alteration)
   | rush(numbers: List<Int>)
   | gossip
@@ -74,16 +73,15 @@ pub fn parse(line: Str) -> Command? {
 
   match (usage, rest) {
     (:who, [name]) => :who(person(name))
-    (:mirror, [name]) => :mirror(person(name))
-    (:dress, [name, _, ..]) => :dress(person(name), numbers(rest[1..]))
-    (:undress, [name, ..]) => :undress(person(name), numbers(rest[1..]))
-    (:reserve, [name, day, _, ..]) => :reserve(person(name), weekday(day), numbers(rest[2..]))
-    (:release, [name, day, ..]) => :release(person(name), weekday(day), numbers(rest[2..]))
-    (:mirror, [name, day]) => :mirror_ahead(person(name), weekday(day))
+    (:mirror, [name]) => :mirror(tonight(name))
+    (:mirror, [name, day]) => :mirror(later(name, day))
+    (:dress, [name, _, ..]) => :give(tonight(name), numbers(rest[1..]))
+    (:reserve, [name, day, _, ..]) => :give(later(name, day), numbers(rest[2..]))
+    (:undress, [name, ..]) => :take_back(tonight(name), numbers(rest[1..]))
+    (:release, [name, day, ..]) => :take_back(later(name, day), numbers(rest[2..]))
     (:buy, [hue, cut]) => :buy(garment(hue, cut), none)
-    (:buy, [hue, cut, "for", name]) => :buy(garment(hue, cut), person(name))
-    (:buy, [hue, cut, "for", name, day]) =>
-      :buy_ahead(garment(hue, cut), person(name), weekday(day))
+    (:buy, [hue, cut, "for", name]) => :buy(garment(hue, cut), tonight(name))
+    (:buy, [hue, cut, "for", name, day]) => :buy(garment(hue, cut), later(name, day))
     (:dye, [piece, hue]) => :alter(number(piece), :dye(color(hue)))
     (:trim, [piece, name]) => :alter(number(piece), :trim(trim(name)))
     (:recut, [piece, cut]) => :alter(number(piece), :recut(kind(cut)))
@@ -96,6 +94,10 @@ pub fn parse(line: Str) -> Command? {
     else => fail Misread { advice: "Say it like this: {usage.pattern}" }
   }
 }
+
+fn tonight(name: Str) -> Customer { Customer { person: person(name) } }
+
+fn later(name: Str, day: Str) -> Customer { Customer { person: person(name), day: weekday(day) } }
 
 fn number(word: Str) -> Int {
   word.to_int() else fail Misread { advice: "Give each piece by its number, which `rack` shows." }

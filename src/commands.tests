@@ -4,19 +4,21 @@ fn advice(line: Str) -> Text {
 }
 
 test "case, commas and extra spaces don't matter" {
-  expect parse("  Dress ADA 1,2,  3 ") == :dress(:ada, [1, 2, 3])
+  expect parse("  Dress ADA 1,2,  3 ") == :give(Customer { person: :ada }, [1, 2, 3])
   expect parse(" \t") is none
 }
 
 test "each form of command is read" {
   view = each(View.all)
   expect parse(view.name) == :show(view)
-  expect parse("undress kit") == :undress(:kit, [])
+  tonight = Customer { person: :kit }
+  friday = Customer { person: :kit, day: :friday }
+  expect parse("undress kit") == :take_back(tonight, [])
   expect parse("buy gold cape") == :buy(Garment { kind: :cape, color: :gold }, none)
-  expect parse("buy gold cape for kit") == :buy(Garment { kind: :cape, color: :gold }, :kit)
-  expect parse("reserve kit Friday 2 3") == :reserve(:kit, :friday, [2, 3])
-  expect parse("release kit saturday") == :release(:kit, :saturday, [])
-  expect parse("mirror kit friday") == :mirror_ahead(:kit, :friday)
+  expect parse("buy gold cape for kit") == :buy(Garment { kind: :cape, color: :gold }, tonight)
+  expect parse("reserve kit Friday 2 3") == :give(friday, [2, 3])
+  expect parse("release kit saturday") == :take_back(Customer { person: :kit, day: :saturday }, [])
+  expect parse("mirror kit friday") == :mirror(friday)
   expect parse("dye 4 blue") == :alter(4, :dye(:blue))
   expect parse("trim 4 lace") == :alter(4, :trim(:lace))
   expect parse("recut 4 wings") == :alter(4, :recut(:wings))

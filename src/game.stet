@@ -1,9 +1,9 @@
 // Carries out the player's commands.
 import ./alterations { Objection }
 import ./column
-import ./commands { Command, Misread, View, parse }
+import ./commands { Command, Customer, Misread, View, parse }
 import ./disguises { at_a_glance }
-import ./garments { Slot }
+import ./garments { Garment, Slot }
 import ./guests { Guest }
 import ./handbook
 import ./mirror
@@ -73,6 +73,11 @@ spec fn nothing_comes_or_goes(before: Shop, after: Shop) -> Bool {
   }
 }
 
+spec fn is_order_for_later(command: Command) -> Bool {
+  command is :give(customer, _) | :take_back(customer, _) | :buy(_, some(customer))
+    and customer.day is not none
+}
+
 pub fn Game.new(seed: Int) -> Game { Game { season: Season.new(seed) } }
 
 pub fn Game.is_finished(self) -> Bool { @has_quit or @season.is_over }
@@ -104,8 +109,9 @@ fn Game.obey(edit self, command: Command) -> Page {
   // Only a party sends a piece out, and only a party or a rush touches one that's away.
   claim command is :party(_) | :rush(_) or nothing_comes_or_goes(old @season.shop, @season.shop)
 
-  // Only these commands touch a reservation.
-  claim command is :party(_) | :reserve(_, _, _) | :release(_, _, _) | :buy_ahead(_, _, _)
+  // Only a party, or an order for a later day, touches a reservation.
+  claim command is :party(_)
+    or is_order_for_later(command)
     or every at, piece in old @season.shop.pieces {
       @season.shop.pieces[at].reserved == piece.reserved
     }
@@ -125,30 +131,10 @@ fn Game.carry_out(edit self, command: Command) -> Page {
   match command {
     :show(view) => @show(view)
     :who(person) => screens.who(@season, person)
-    :mirror(person) => mirror.reflection(@season, @customer(person))
-    :dress(person, numbers) => @dress(person, numbers)
-    :undress(person, numbers) => @undress(person, numbers)
-    :reserve(person, day, numbers) => @reserve(@later_customer(person, day), numbers)
-    :release(person, day, numbers) => @release(@later_customer(person, day), numbers)
-    :mirror_ahead(person, day) => mirror.reflection(@season, @later_customer(person, day))
-    :buy(garment, customer) => {
-      at = @season.shop.buy(garment)
-      var page = reports.bought(@season.shop, at)
-      if customer is some(person) {
-        guest = @customer(person)
-        @season.fit(person, at)
-        page.append(mirror.reflection(@season, guest))
-      }
-
-      page
-    }
-    :buy_ahead(garment, person, day) => {
-      guest = @later_customer(person, day)
-      at = @season.shop.buy(garment)
-      var page = reports.bought(@season.shop, at)
-      page.append(@reserve(guest, [at + 1]))
-      page
-    }
+    :mirror(customer) => mirror.reflection(@season, @guest(customer))
+    :give(customer, numbers) => @give(@guest(customer), numbers)
+    :take_back(customer, numbers) => @take_back(@guest(customer), numbers)
+    :buy(garment, customer) => @buy(garment, customer)
     :alter(number, alteration) => {
       at = @position(number)
       @season.shop.alter(at, alteration)
@@ -183,15 +169,14 @@ fn Game.show(self, view: View) -> Page {
   }
 }
 
-fn Game.customer(self, person: Person) -> Guest {
-  @season.customers_at(@season.tonight).first_where(guest => guest.person == person)
-    else fail Mistake.not_customer_tonight(person)
-}
+fn Game.guest(self, customer: Customer) -> Guest {
+  party = match customer.day {
+    none => @season.tonight
+    some(day) => @season.tonight.later_on(day) else fail Mistake.no_later_party(day)
+  }
 
-fn Game.later_customer(self, person: Person, day: Weekday) -> Guest {
-  party = @season.tonight.later_on(day) else fail Mistake.no_later_party(day)
-  @season.customers_at(party).first_where(guest => guest.person == person)
-    else fail Mistake.not_customer_on(person, day)
+  @season.customers_at(party).first_where(guest => guest.person == customer.person)
+    else fail Mistake.no_such_customer(customer)
 }
 
 fn Game.position(self, number: Int) -> Size {
@@ -206,86 +191,72 @@ fn choose(edit chosen: Map<Slot, Int>, slot: Slot, number: Int) {
   if earlier != number { fail Mistake.same_slot(earlier, number, slot) }
 }
 
-fn Game.dress(edit self, person: Person, numbers: [Int]) -> Page {
+fn Game.give(edit self, guest: Guest, numbers: [Int]) -> Page {
+  proved require @season.is_yet_to_serve(guest)
   claim nothing_comes_or_goes(old @season.shop, @season.shop)
-  claim if succeeds {
+  claim if succeeds and guest.party == @season.tonight {
     every number in numbers {
-      @season.shop.pieces.get(number - 1)?.place == :fitted(person)
+      @season.shop.pieces.get(number - 1)?.place == :fitted(guest.person)
     }
   }
 
-  guest = @customer(person)
   var chosen = Map<Slot, Int>(), losses = List<Loss>()
   for done, number in numbers {
     invariant nothing_comes_or_goes(old @season.shop, @season.shop)
-    invariant every fitted in numbers[..done] {
-      @season.shop.pieces.get(fitted - 1) is some(piece)
-        and piece.place == :fitted(person)
-        and chosen.get(piece.garment.kind.slot) == fitted
+    invariant if guest.party == @season.tonight {
+      every fitted in numbers[..done] {
+        @season.shop.pieces.get(fitted - 1) is some(piece)
+          and piece.place == :fitted(guest.person)
+          and chosen.get(piece.garment.kind.slot) == fitted
+      }
     }
 
     at = @position(number)
     choose(edit chosen, @season.shop.pieces[at].garment.kind.slot, number)
-    if @season.shop.pieces[at].place is :fitted(other) and other != person {
+    if @season.holder(guest.party, at) is some(other) and other != guest.person {
       losses.push(Loss { number, customer: other })
     }
 
-    @season.fit(person, at)
+    @season.give(guest, at)
   }
 
   reports.given(@season, guest, losses)
 }
 
-fn Game.undress(edit self, person: Person, numbers: [Int]) -> Page {
+// With no numbers, it takes back everything.
+fn Game.take_back(edit self, guest: Guest, numbers: [Int]) -> Page {
   claim nothing_comes_or_goes(old @season.shop, @season.shop)
 
-  guest = @customer(person)
-  pieces = numbers.map(number => @season.shop.pieces[@position(number)])
-  if pieces.any(piece => piece.place != :fitted(person)) { fail Mistake.not_wearing(person) }
-
-  for slot in Slot.all {
-    if numbers.is_empty() or pieces.any(piece => piece.garment.kind.slot == slot) {
-      @season.shop.unfit(person, slot)
-    }
-  }
-
-  mirror.reflection(@season, guest)
-}
-
-fn Game.reserve(edit self, guest: Guest, numbers: [Int]) -> Page {
-  proved require @season.serves_later(guest.person, guest.party)
-  claim nothing_comes_or_goes(old @season.shop, @season.shop)
-
-  var chosen = Map<Slot, Int>(), losses = List<Loss>()
-  for number in numbers {
-    at = @position(number)
-    choose(edit chosen, @season.shop.pieces[at].garment.kind.slot, number)
-    if @season.shop.pieces[at].reserved.get(guest.party) is some(other) and other != guest.person {
-      losses.push(Loss { number, customer: other })
-    }
-
-    @season.reserve(guest.person, guest.party, at)
-  }
-
-  reports.given(@season, guest, losses)
-}
-
-fn Game.release(edit self, guest: Guest, numbers: [Int]) -> Page {
-  claim nothing_comes_or_goes(old @season.shop, @season.shop)
-
+  // The set keeps the order of typing, so a refusal is about the first piece that isn't theirs.
   named = Set.of(numbers.map(number => @position(number)))
   for at in named {
-    if not @season.shop.pieces[at].is_reserved(guest.person, guest.party) {
-      fail Mistake.not_reserved(at, guest.person, guest.party)
-    }
+    if @season.holder(guest.party, at) == guest.person { continue }
+    if guest.party == @season.tonight { fail Mistake.not_wearing(guest.person) }
+    fail Mistake.not_reserved(at, guest.person, guest.party)
   }
 
   for at in 0..@season.shop.pieces.size {
-    is_theirs = @season.shop.pieces[at].is_reserved(guest.person, guest.party)
-    if is_theirs and (named.is_empty() or named.has(at)) { @season.shop.release(guest.party, at) }
+    is_theirs = @season.holder(guest.party, at) == guest.person
+    if is_theirs and (named.is_empty() or named.has(at)) { @season.take_back(guest.party, at) }
   }
 
   mirror.reflection(@season, guest)
+}
+
+fn Game.buy(edit self, garment: Garment, customer: Customer?) -> Page {
+  // A wrong name or day for a later party is refused ahead of the price, and a wrong name for
+  // tonight after it.
+  if customer is some(named) and named.day is not none { _ = @guest(named) }
+
+  at = @season.shop.buy(garment)
+  var page = reports.bought(@season.shop, at)
+  if customer is some(named) {
+    guest = @guest(named)
+    @season.give(guest, at)
+    page.append(mirror.reflection(@season, guest))
+  }
+
+  page
 }
 
 spec fn obeys_rush(was: Piece, now: Piece, is_named: Bool) -> Bool {
@@ -346,8 +317,9 @@ fn Game.suggest(edit self, person: Person, model: Person) -> Page {
     }
   }
 
-  @season.suggest(@customer(person), model)
-  reports.persuaded(@season, @customer(person))
+  customer = Customer { person }
+  @season.suggest(@guest(customer), model)
+  reports.persuaded(@season, @guest(customer))
 }
 
 // The day of the next party, with the takings in and its reservations yet to be fitted.

@@ -23,14 +23,7 @@ pub fn pick<T: Copy>(items: [T], edit rng: Rng) -> T { items[rng.below(items.siz
 
 // Buys each garment, and fits or reserves it for the customer.
 pub fn buy_outfit(edit season: Season, customer: Guest, garments: [Garment]) {
-  for garment in garments {
-    at = season.shop.buy(garment)
-    if customer.party == season.tonight {
-      season.fit(customer.person, at)
-    } else {
-      season.reserve(customer.person, customer.party, at)
-    }
-  }
+  for garment in garments { season.give(customer, season.shop.buy(garment)) }
 }
 
 // A game in which nobody has been dressed, so the till still has 40 crowns. Two parties lead to

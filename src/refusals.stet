@@ -1,5 +1,6 @@
 // What the player is told when a command is understood but refused.
 import ./alterations { Objection }
+import ./commands { Customer }
 import ./garments { Slot }
 import ./page { crowns, in_prose }
 import ./reservations { Clash }
@@ -11,8 +12,7 @@ import ./town { Party, Person, Weekday, weekday }
 // The reasons that game.stet finds for itself. The others come from the module whose rule is
 // broken.
 pub type Mistake =
-  | not_customer_tonight(Person)
-  | not_customer_on(Person, Weekday)
+  | no_such_customer(Customer)
   | no_later_party(Weekday)
   | no_such_piece(number: Int)
   | same_slot(first: Int, second: Int, Slot)
@@ -22,8 +22,8 @@ pub type Mistake =
 
 pub fn explain_mistake(mistake: Mistake) -> Text {
   match mistake {
-    :not_customer_tonight(person) => "{person.title} isn't one of tonight's customers."
-    :not_customer_on(person, day) => "{person.title} isn't one of {day.title}'s customers."
+    :no_such_customer(customer) =>
+      "{customer.person.title} isn't one of {customer.day?.title else "tonight"}'s customers."
     :no_later_party(day) => "{day.title} isn't the day of a later party this week."
     :no_such_piece(number) => "There's no piece {number}."
     :same_slot(first, second, slot) => "Pieces {first} and {second} are both for the {slot.name}."

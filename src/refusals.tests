@@ -25,6 +25,7 @@ test "pieces are given one by one, but all are looked up before any is taken bac
     ("dress ada 99 1 2", "There's no piece 99."),
     ("undress ada 1 99", "There's no piece 99."),
     ("release hugo friday 1 99", "There's no piece 99."),
+    ("release hugo friday 9 1", "Piece 9 isn't reserved for Mayor Hugo on Friday."),
     ("dress hugo 99", "Mayor Hugo isn't one of tonight's customers."),
   )
   expect_refusal(edit game, line, reason)

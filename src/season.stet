@@ -110,6 +110,11 @@ pub spec fn Season.serves_later(self, person: Person, party: Party) -> Bool {
   party.week() == @tonight.week() and party.day > @tonight.day and @serves(person, party)
 }
 
+pub spec fn Season.is_yet_to_serve(self, guest: Guest) -> Bool {
+  if guest.party == @tonight { return @serves_tonight(guest.person) }
+  @serves_later(guest.person, guest.party)
+}
+
 // Where a piece is while tonight's party lasts. The days are the handbook's.
 pub spec fn Season.during_party(self, place: Place) -> Place {
   if place is :fitted(person) and @serves_tonight(person) {
@@ -163,6 +168,26 @@ pub fn Season.suggest(edit self, customer: Guest, model: Person) {
 // Whether each reserved piece is back from every earlier wearer by its day.
 pub spec fn Season.can_keep_promises(self) -> Bool {
   every piece in @shop.pieces { is_always_back(piece, @tonight) }
+}
+
+// Who is to wear the piece at the party. A customer holds a piece for tonight by a fitting, and for
+// a later party by a reservation.
+pub fn Season.holder(self, party: Party, at: Size) -> Person? {
+  piece = @shop.pieces[at]
+  if party != @tonight { return piece.reserved.get(party) }
+  if piece.place is :fitted(person) { person } else { none }
+}
+
+pub fn Season.give(edit self, customer: Guest, at: Size) {
+  if customer.party == @tonight {
+    @fit(customer.person, at)
+  } else {
+    @reserve(customer.person, customer.party, at)
+  }
+}
+
+pub fn Season.take_back(edit self, party: Party, at: Size) {
+  if party == @tonight { @shop.unfit(at) } else { @shop.release(party, at) }
 }
 
 // Fits a piece for tonight, unless it would then be back too late for a reservation.

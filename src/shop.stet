@@ -110,11 +110,17 @@ pub fn Shop.fit(edit self, person: Person, at: Size) {
   }
 
   if not @pieces[at].place.is_in_shop() { fail Refusal.away(at) }
-  @unfit(person, @pieces[at].garment.kind.slot)
+  @clear_slot(person, @pieces[at].garment.kind.slot)
   @pieces[at].place = :fitted(person)
 }
 
-pub fn Shop.unfit(edit self, person: Person, slot: Slot) {
+pub fn Shop.unfit(edit self, at: Size) {
+  require at < @pieces.size and @pieces[at].place is :fitted(_)
+
+  @pieces[at].place = :rack
+}
+
+fn Shop.clear_slot(edit self, person: Person, slot: Slot) {
   claim @pieces == (old @pieces).map(piece => if piece.is_fitted(person, slot) {
     Piece { ..piece, place: :rack }
   } else {

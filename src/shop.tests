@@ -39,7 +39,7 @@ test "a piece is in one fitting at a time, and a slot holds one piece" {
   expect shop.fitting(:ada) == outfit(:black, [:wings, :fangs])
   shop.fit(:kit, 2)
   expect shop.fitting(:ada) == outfit(:black, [:wings])
-  shop.unfit(:ada, :back)
+  shop.unfit(1)
   expect shop.fitting(:ada).is_empty() and shop.fitting(:kit) == outfit(:black, [:fangs])
 }
 
