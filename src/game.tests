@@ -17,31 +17,6 @@ test "a piece is bought, altered and taken off in front of the mirror" {
   expect not say(edit game, "undress {name}").contains("Wearing")
 }
 
-test "a refused command says why, and changes nothing" {
-  var game = Game.new(1)
-  name = "{game.name_of(0)}"
-  outsider = game.season.guests_at(:supper)[2].person
-  (line, reason) = each(
-    ("dress {name} 1 19", "There's no piece 19."),
-    ("dress {name} 2 18 17", "Pieces 18 and 17 are both for the hand."),
-    ("dye 0 gold", "There's no piece 0."),
-    ("buy gold cape for {outsider.name}", "isn't one of tonight's customers."),
-    ("undress {name} 1", "You can only take off"),
-    ("dye 1 black", "It's like that already."),
-    ("recut 1 cape", "There's no way to recut tophat into cape."),
-    ("rush 1", "Piece 1 is on the rack. Only a piece in the laundry can be rushed."),
-    ("party", "would have to stay home."),
-  )
-  expect say(edit game, line).contains(reason)
-  expect game.season.shop == Game.new(1).season.shop and game.season.past.is_empty()
-}
-
-test "the till can't be overdrawn" {
-  var game = Game.new(1)
-  for _ in 0..3 { _ = say(edit game, "buy gold gown") }
-  expect say(edit game, "buy gold gown") == "You can't afford that with 4 crowns."
-}
-
 test "Friday's cape can't go out on Saturday unless it's back and rushed" (seed: u8) {
   var game = after_parties(3, seed)
   wearer = game.season.customers_at(:opera)[0].person

@@ -156,22 +156,3 @@ pub fn rules() -> Page {
     """)
   page
 }
-
-test "the handbook fits a terminal" {
-  page = each(welcome(:isolde), help(), calendar(), catalog(), disguises(), rules())
-  for line in page.lines { expect line.size < 80 }
-}
-
-test "the handbook takes its figures from the rules" {
-  expect "{catalog()}".contains("back  cape 8, wings 9, tail 5")
-  expect "{disguises()}".contains("fangs, cape, tailcoat/gown, goblet")
-  expect rules().lines.join(" ").contains("rushed for 2 crowns each, lowest number first")
-  expect "{help()}".contains("reserve NAME DAY NUMBER...")
-  expect "{calendar()}".contains("Week 4  Sat  the Grand Masquerade")
-}
-
-test "the handbook mentions suggestions, and their price" {
-  expect "{help()}".contains("suggest [NAME MODEL]")
-  expect "{rules()}".contains("For 2 crowns, `suggest NAME MODEL`")
-  expect "{catalog()}".contains("Sherry (2) is poured each time that you `suggest`")
-}

@@ -3,6 +3,7 @@ import random { Rng }
 import ./game { Game }
 import ./garments { Color, Garment, Kind, Outfit, Trim }
 import ./guests { Guest }
+import ./mirror { reflection }
 import ./page { Page }
 import ./season { Season }
 import ./shop { Place }
@@ -20,6 +21,12 @@ pub fn paragraphs(page: Page) -> List<Text> {
 }
 
 pub fn pick<T: Copy>(items: [T], edit rng: Rng) -> T { items[rng.below(items.size)] }
+
+// Fits the pieces with these numbers on the rack, and returns the mirror as one line.
+pub fn dressed(edit season: Season, guest: Guest, numbers: [Size]) -> Text {
+  for number in numbers { season.shop.fit(guest.person, number - 1) }
+  flat(reflection(season, guest))
+}
 
 // Buys each garment, and fits or reserves it for the customer.
 pub fn buy_outfit(edit season: Season, customer: Guest, garments: [Garment]) {

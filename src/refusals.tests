@@ -2,6 +2,31 @@
 import ./game { Game }
 import ./helpers { after_parties, expect_refusal, play, say, till }
 
+test "a refused command says why, and changes nothing" {
+  var game = Game.new(1)
+  name = game.season.customers_at(:supper)[0].person.name
+  outsider = game.season.guests_at(:supper)[2].person
+  (line, reason) = each(
+    ("dress {name} 1 19", "There's no piece 19."),
+    ("dress {name} 2 18 17", "Pieces 18 and 17 are both for the hand."),
+    ("dye 0 gold", "There's no piece 0."),
+    ("buy gold cape for {outsider.name}", "isn't one of tonight's customers."),
+    ("undress {name} 1", "You can only take off"),
+    ("dye 1 black", "It's like that already."),
+    ("recut 1 cape", "There's no way to recut tophat into cape."),
+    ("rush 1", "Piece 1 is on the rack. Only a piece in the laundry can be rushed."),
+    ("party", "would have to stay home."),
+  )
+  expect say(edit game, line).contains(reason)
+  expect game.season.shop == Game.new(1).season.shop and game.season.past.is_empty()
+}
+
+test "the till can't be overdrawn" {
+  var game = Game.new(1)
+  for _ in 0..3 { _ = say(edit game, "buy gold gown") }
+  expect say(edit game, "buy gold gown") == "You can't afford that with 4 crowns."
+}
+
 test "a purchase for tonight is refused for its price first, and a later one for its customer" {
   var game = Game.new(3)
   for _ in 0..3 { _ = say(edit game, "buy gold gown") }

@@ -1,12 +1,96 @@
-// Twins that a command makes of someone whose mirror it doesn't show.
+// Examples of warnings, in the mirror and in the answers to commands.
+import ./disguises { recognize }
 import ./game { Game }
-import ./helpers { after_parties, expect_notices, play, say, till }
+import ./garments { Garment, Trim, are_twins }
+import ./helpers {
+  after_parties, buy_outfit, dressed, expect_notices, flat, outfit, play, say, till,
+}
+import ./mirror { reflection }
+import ./season { Season }
+import ./town { Party }
 
 fn buy_for(edit game: Game, customer: Str, pieces: [Str]) {
   for piece in pieces {
     expect say(edit game, "buy {piece} for {customer}").starts_with("Bought")
   }
 }
+
+test "the mirror warns of a twin among the player's own customers" {
+  var season = Season.new(1)
+  customers = season.customers_at(:supper)
+  expect not dressed(edit season, customers[0], [9]).contains("TWINS")
+  expect dressed(edit season, customers[1], [10]).contains("Close, but safe: 60% like")
+  season.shop.alter(9, :dye(:black))
+  expect dressed(edit season, customers[1], [10])
+    .contains("TWINS! 100% like {customers[0].person.title}.")
+}
+
+test "a twin from Grimsby's is only a rumor until the player buys gossip" (seed: u8) {
+  var season = Season.new(seed)
+  season.shop.earn(100)
+  guest = season.customers_at(:supper)[0]
+  other = season.guests_at(:supper)[2]
+  theirs = other.from_rival else panic("the supper has two customers")
+  buy_outfit(edit season, guest, theirs.garments())
+  rumor = dressed(edit season, guest, [])
+  expect rumor.contains("Careful: {other.person.title}") and not rumor.contains("TWINS")
+  season.buy_gossip()
+  expect dressed(edit season, guest, []).contains("TWINS! 100% like {other.person.title}.")
+}
+
+test "the mirror's alarm begins where twins do" {
+  (trim, warning) = each((Trim.plain, "TWINS! 70% like"), (Trim.lace, "Close, but safe: 68% like"))
+  var season = Season.new(1)
+  season.shop.earn(100)
+  customers = season.customers_at(:supper)
+  var near_copy = outfit(:black, [:hood, :veil, :wings, :gown])
+  near_copy.put_on(Garment { kind: :wand, color: :black, trim })
+  for at, worn in [near_copy, outfit(:black, [:tophat, :fangs, :cape, :gown, :wand])] {
+    buy_outfit(edit season, customers[at], worn.garments())
+  }
+
+  expect flat(reflection(season, customers[0])).contains("{warning} {customers[1].person.title}.")
+}
+
+test "without gossip, the mirror tells only what a glance would, even of a twin" {
+  var unnoticed_twins = 0
+  for seed in 0..20 {
+    var season = Season.new(seed)
+    season.shop.earn(100)
+    guest = season.customers_at(:supper)[0]
+    other = season.guests_at(:supper)[2]
+    theirs = other.from_rival else panic("the supper has two customers")
+    buy_outfit(edit season, guest, theirs.garments())
+
+    // The customer tries that same outfit with each piece from the rack in turn.
+    for number in 1..=18 {
+      var draft = copy season
+      text = dressed(edit draft, guest, [number])
+      ours = draft.shop.fitting(guest.person)
+      is_warned = text.contains("Careful: {other.person.title}")
+      expect is_warned == (recognize(ours) == recognize(theirs)) and not text.contains("% like")
+      if are_twins(ours, theirs) and not is_warned { unnoticed_twins += 1 }
+    }
+  }
+
+  expect unnoticed_twins > 0
+}
+
+test "the mirror says nothing of Grimsby's before the day, even after gossip" (seed: u8) {
+  var season = Season.new(seed)
+  season.shop.earn(100)
+  guest = season.customers_at(:regatta)[0]
+  other = season.guests_at(each(Party.supper, Party.regatta))[3]
+  theirs = other.from_rival else panic("neither party has four customers")
+  buy_outfit(edit season, guest, theirs.garments())
+
+  text = flat(reflection(season, guest))
+  expect not text.contains("Careful") and not text.contains("% like")
+  season.buy_gossip()
+  expect flat(reflection(season, guest)) == text
+}
+
+// The rest are about twins that a command makes of someone whose mirror it doesn't show.
 
 // Hugo's cape is all that keeps him from being Lucius's twin.
 fn two_pirates() -> Game {
