@@ -118,14 +118,14 @@ These gaps are shared by the rules above:
 ## What's only tested
 Each module has example tests, which are all that check the parsing of commands, the rest of the
 mirror, the other screens and the rest of Grimsby's outfits. These files play through seasons:
-- src/referee.tests scores them from the handbook's words, and compares style, praise, verdicts,
+- src/models/scoring_referee.tests scores them from the handbook's words, and compares style, praise, verdicts,
   pay, renown, fashion and extra customers.
-- src/stockbook.tests follows random orders in a plain stock book, and compares every piece, its
+- src/models/stockbook.tests follows random orders in a plain stock book, and compares every piece, its
   reservations and the till after each. It also plays the printed forecasts out to their day.
-- src/audit.tests checks renting and wearing against its own records, and everyone's memories
+- src/models/audit.tests checks renting and wearing against its own records, and everyone's memories
   against the rooms that they were in and the columns as they were printed. From those records it
   also works out the looks on offer, who would take each, and what each random suggestion should do.
-- src/lookout.tests reads every mirror after each random command of the first two weeks. The answer
+- src/models/warnings_lookout.tests reads every mirror after each random command of the first two weeks. The answer
   has to warn of each new twin, and may give no warning that the mirrors don't.
 - src/handbook.tests checks that `rules` gives the reason whenever a look isn't praised, or the
   mirror misses a twin.

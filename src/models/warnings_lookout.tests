@@ -2,12 +2,12 @@
 // Whatever the command, its own answer has to tell of each new twin, and of no more than the
 // mirrors show. This goes by the printed text alone.
 import random { Rng }
-import ./game { Game }
-import ./guests { Guest }
-import ./helpers { ask, pick }
-import ./page { Page }
-import ./season { Season }
-import ./town { Party, Person, weekday }
+import ../game { Game }
+import ../guests { Guest }
+import ../helpers { ask, pick }
+import ../page { Page }
+import ../season { Season }
+import ../town { Party, Person, weekday }
 
 // How a command names the customer.
 fn address(season: Season, guest: Guest) -> Text {
@@ -90,7 +90,8 @@ fn check_discretion(answer: Page, mirrors: [Mirror], season: Season) {
   for warning in warnings_in(answer.lines) { expect allowed.has(warning) }
 }
 
-// The warnings are all there, old twins too, and in the ticket's order.
+// The warnings are all there, old twins too. Those about customers who lost a piece come just
+// before the mirror, by each customer's first notice and then in the order of their own mirror.
 fn check_layout(answer: Page, mirrors: [Mirror]) {
   for mirror in mirrors {
     if mirror.under_reservation(answer) is some(warnings) { expect warnings == mirror.warnings() }

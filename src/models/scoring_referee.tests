@@ -1,15 +1,15 @@
 // A referee scores whole seasons by the words of the handbook and NOTES.md, and the game has to
 // agree. It takes the town's tables and people's memories from the game, and none of its rules.
 import random { Rng }
-import ./disguises { Disguise }
-import ./fashion { Fashion }
-import ./garments { Color, Garment, Outfit, Slot, Trim, fancy_trims, resemblance }
-import ./guests { Guest }
-import ./helpers { buy_outfit }
-import ./memory { Look, memories }
-import ./receipts { Receipt, Verdict }
-import ./season { Season }
-import ./town { Party, Person }
+import ../disguises { Disguise }
+import ../fashion { Fashion }
+import ../garments { Color, Garment, Outfit, Slot, Trim, fancy_trims, resemblance }
+import ../guests { Guest }
+import ../helpers { buy_outfit }
+import ../memory { Look, memories }
+import ../receipts { Receipt, Verdict }
+import ../season { Season }
+import ../town { Party, Person }
 
 fn percent_alike(first: Outfit, second: Outfit) -> Int {
   var points = 0

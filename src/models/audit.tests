@@ -1,14 +1,14 @@
 // Plays seasons of random commands, and checks the rules against records kept here. The figures
 // come from the handbook's words, and not from the code.
 import random { Rng }
-import ./game { Game }
-import ./garments { Color, Garment, Kind, Outfit, Trim }
-import ./guests { Guest }
-import ./helpers { ask, paragraphs, pick, say, till }
-import ./memory { Look, Memory, memories }
-import ./page { Page, in_prose }
-import ./season { Season }
-import ./town { Party, Person }
+import ../game { Game }
+import ../garments { Color, Garment, Kind, Outfit, Trim }
+import ../guests { Guest }
+import ../helpers { ask, paragraphs, pick, say, till }
+import ../memory { Look, Memory, memories }
+import ../page { Page, in_prose }
+import ../season { Season }
+import ../town { Party, Person }
 
 type Ledger {
   back_on: Map<Int, Int> = Map(),  // the day on which each rented piece is returned
@@ -129,7 +129,7 @@ fn Ledger.check_offers(self, edit game: Game) {
   }
 }
 
-// Makes the change that the ticket calls for in `guests`, or says why there's none.
+// Changes the customer's request in `guests` as the suggestion should, or says why it's refused.
 fn Ledger.pitch(
   self,
   season: Season,

@@ -2,12 +2,12 @@
 // where every piece is, what it looks like, whom it's promised to, and what's in the till. So a
 // command that's wrongly refused is caught too. The prices and days come from the handbook's words.
 import random { Rng }
-import ./alterations { families }
-import ./game { Game }
-import ./garments { Color, Garment, Kind, Trim }
-import ./helpers { after_parties, ask, pick, say, till }
-import ./shop { Piece }
-import ./town { Party, Person, weekday }
+import ../alterations { families }
+import ../game { Game }
+import ../garments { Color, Garment, Kind, Trim }
+import ../helpers { after_parties, ask, pick, say, till }
+import ../shop { Piece }
+import ../town { Party, Person, weekday }
 
 type Order =
   | buy(Color, Kind, customer: Person?)
