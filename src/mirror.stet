@@ -9,6 +9,7 @@ import ./page { Page, signed }
 import ./reservations
 import ./season { Season }
 import ./town { Party, Person, weekday }
+import ./warnings { warnings_for }
 import ./wishes { closest_memory, copy_threshold }
 
 // Such as "Lady Ada's look from the Opera Ball".
@@ -62,7 +63,7 @@ pub fn reflection(season: Season, guest: Guest) -> Page {
   page.say("{label}: {outfit}.", indent: 2)
   page.say("Looks like {at_a_glance(outfit)}. {wish_status(season, guest, outfit)}", indent: 2)
   page.say(style_forecast(season, guest.party, look), indent: 2)
-  for warning in warnings(season, guest) { page.say("{warning}", indent: 2) }
+  add_warnings(edit page, season, guest)
   if is_tonight { return page }
 
   page.say("This goes by what people remember so far. Earlier parties may change it.", indent: 2)
@@ -79,8 +80,12 @@ pub fn reflection(season: Season, guest: Guest) -> Page {
 pub fn reservation_summary(season: Season, guest: Guest) -> Page {
   status = wish_status(season, guest, season.outfit_of(guest))
   var page = Page.of("Reserved for {guest.name_and_day()}. {status}")
-  for warning in warnings(season, guest) { page.say("{warning}", indent: 2) }
+  add_warnings(edit page, season, guest)
   page
+}
+
+fn add_warnings(edit page: Page, season: Season, guest: Guest) {
+  for warning in warnings_for(season, guest) { page.say("{warning}", indent: 2) }
 }
 
 // Whether a look is stale depends on who comes, so this counts customers who are yet to be dressed.
@@ -111,81 +116,4 @@ fn wish_status(season: Season, guest: Guest, outfit: Outfit) -> Text {
   }
 
   "{status}."
-}
-
-pub type Warning = twin(Person, Percent) | close(Person, Percent) | rumor(Person, glance: Text)
-
-pub Warning is Shown {
-  fn text(self) -> Text {
-    match self {
-      :twin(other, percent) => "TWINS! {percent}% like {other.title}."
-      :close(other, percent) => "Close, but safe: {percent}% like {other.title}."
-      :rumor(other, glance) => "Careful: {other.title} is said to be going as {glance}."
-    }
-  }
-}
-
-// Whether the other is a fellow guest whose pieces the player may know.
-spec fn is_in_view(season: Season, guest: Guest, other: Guest) -> Bool {
-  other.party == guest.party
-    and other.person != guest.person
-    and (other.from_rival is none or (season.has_gossip and other.party == season.tonight))
-}
-
-// Without gossip, the player only knows what Grimsby's customers look like at a glance, and before
-// the day not even that.
-pub fn warnings(season: Season, guest: Guest) -> List<Warning> {
-  // No twin who's in view is missed.
-  claim every other in season.guests {
-    ours = season.outfit_of(guest)
-    percent = resemblance(ours, season.outfit_of(other))
-    if is_in_view(season, guest, other) and not ours.is_empty() and percent >= 70 {
-      result.has(:twin(other.person, percent))
-    }
-  }
-
-  // Each percentage is true, and gives away nothing from Grimsby's.
-  claim every warning in result {
-    if warning is :twin(person, percent) | :close(person, percent) {
-      (warning is :twin(_, _)) == (percent >= 70) and any other in season.guests {
-        other.person == person
-          and is_in_view(season, guest, other)
-          and percent == resemblance(season.outfit_of(guest), season.outfit_of(other))
-      }
-    }
-  }
-
-  outfit = season.outfit_of(guest)
-  if outfit.is_empty() { return [] }  // Two empty outfits are alike, but their wearers stay home.
-
-  party = guest.party
-  known = if party == season.tonight { season.guests_at(party) } else { season.customers_at(party) }
-  known.filter_map(other => {
-    if other.person == guest.person { return none }
-    theirs = season.outfit_of(other)
-    if other.is_customer() or season.has_gossip {
-      percent = resemblance(outfit, theirs)
-      if are_twins(outfit, theirs) { return Warning.twin(other.person, percent) }
-      if percent < copy_threshold { return none }
-      return Warning.close(other.person, percent)
-    }
-
-    if recognize(theirs) != recognize(outfit) { return none }
-    Warning.rumor(other.person, at_a_glance(theirs))
-  })
-}
-
-// Names each twin that these customers of the party are left with, now that they've lost pieces.
-pub fn twins_left(season: Season, party: Party, customers: [Person]) -> List<Text> {
-  var lines = List<Text>()
-  for person in Set.of(customers) {
-    guest = season.customers_at(party).first_where(one => one.person == person)
-      else panic("only the party's customers have pieces to lose")
-    for warning in warnings(season, guest) {
-      :twin(other, percent) = warning else continue
-      lines.push("TWINS! {person.title} is left {percent}% like {other.title}.")
-    }
-  }
-
-  lines
 }

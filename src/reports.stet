@@ -9,6 +9,7 @@ import ./screens
 import ./season { Season }
 import ./shop { Shop }
 import ./town { Party, Person }
+import ./warnings { twins_left }
 
 fn till(shop: Shop) -> Text { "You have {crowns(shop.crowns)}." }
 
@@ -36,10 +37,17 @@ pub data Loss { number: Int, customer: Person }
 
 // Says what the party's other customers lost, and then shows the guest's mirror.
 pub fn given(season: Season, guest: Guest, losses: [Loss]) -> Page {
-  var page = Page.new()
-  for loss in losses { page.say(notice(season, guest.party, loss)) }
-  losers = losses.map(loss => loss.customer)
-  for line in mirror.twins_left(season, guest.party, losers) { page.say(line) }
+  var page = Page.new(), losers = List<Person>()
+  for loss in losses {
+    page.say(notice(season, guest.party, loss))
+    losers.push_unique(loss.customer)
+  }
+
+  // Each customer is warned once, in the order of their first notices.
+  for loser in losers {
+    for warning in twins_left(season, guest.party, loser) { page.say("{warning}") }
+  }
+
   page.append(mirror.reflection(season, guest))
   page
 }

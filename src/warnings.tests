@@ -1,13 +1,10 @@
 // Examples of warnings, in the mirror and in the answers to commands.
-import ./disguises { recognize }
 import ./game { Game }
 import ./garments { Garment, Trim, are_twins }
 import ./helpers {
   after_parties, buy_outfit, dressed, expect_notices, flat, outfit, play, say, till,
 }
 import ./mirror { reflection }
-import ./season { Season }
-import ./town { Party }
 
 fn buy_for(edit game: Game, customer: Str, pieces: [Str]) {
   for piece in pieces {
