@@ -98,8 +98,9 @@ pub fn notice(place: Int, look: Look, party: Party, guests: [Guest]) -> Text {
 fn scandals(room: Room) -> Page {
   var page = Page.new(), named = List<Look>(), told = 0
   for look in room.looks {
-    if named.has(look) or room.twin_of(look) is none { continue }
-    twins = room.looks.filter(other => other != look and are_twins(look.outfit, other.outfit))
+    if named.has(look) { continue }
+    twins = room.twins_of(look)
+    if twins.is_empty() { continue }
     names = in_prose(twins.map(twin => "{twin.wearer.title}"))
     page.append(Page.of("""
       Horrors! {look.wearer.title} swept in as {at_a_glance(look.outfit)}, and met the very same
@@ -114,7 +115,7 @@ fn scandals(room: Room) -> Page {
 
 fn asides(room: Room, guests: [Guest], past: [Evening]) -> Page {
   var items = List<Text>()
-  unscathed = room.looks.filter(look => room.twin_of(look) is none)
+  unscathed = room.looks.filter(look => room.twins_of(look).is_empty())
   praised = room.praised(past)
   also_rans = unscathed.filter(look => not praised.has(look))
   if also_rans.first_where(look => recognize(look.outfit) is not :whole(_)) is some(look) {

@@ -68,7 +68,7 @@ test "a look only goes without praise for a reason that the rules give" (seed: I
       if style < 5 or praised.count(other => room.style_of(other, season.past) >= style) == 2 {
         expect text.contains("two most stylish looks of 5 or more")
       } else {
-        expect room.twin_of(look) is not none and text.contains(no_praise_for_twins)
+        expect not room.twins_of(look).is_empty() and text.contains(no_praise_for_twins)
       }
     }
   }

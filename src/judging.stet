@@ -2,7 +2,7 @@
 import ./disguises { recognize }
 import ./fashion { Fashion }
 import ./garments { Slot, are_twins, fancy_trims, resemblance }
-import ./memory { Evening, Look, reminder }
+import ./memory { Evening, Look, remembers_twin }
 import ./town { Party, Person }
 
 pub data Room { party: Party, fashion: Fashion, looks: List<Look> }
@@ -35,7 +35,7 @@ pub const praise_threshold = 5
 
 // An outfit is stale if its wearer, or half of the room, remembers its twin.
 fn is_stale(look: Look, company: [Person], past: [Evening]) -> Bool {
-  reminded = company.filter(person => reminder(person, past, look.outfit) is not none)
+  reminded = company.filter(person => remembers_twin(person, past, look.outfit))
   reminded.has(look.wearer) or reminded.size * 2 >= company.size
 }
 
@@ -64,16 +64,14 @@ pub fn Room.remarks_from(self, company: [Person], look: Look, past: [Evening]) -
 
 pub fn style(remarks: [Remark]) -> Int { remarks.sum(remark => remark.points) }
 
-// The other guest who is most like this one, if they're close enough to be twins.
-pub fn Room.twin_of(self, look: Look) -> Look? {
-  claim (result is not none) == has_twin(look, @looks)
-  claim if result is some(twin) {
+// The other guests' looks that are close enough to this one to be its twins.
+pub fn Room.twins_of(self, look: Look) -> List<Look> {
+  claim result.is_empty() != has_twin(look, @looks)
+  claim every twin in result {
     @looks.has(twin) and twin.wearer != look.wearer and are_twins(look.outfit, twin.outfit)
   }
 
-  twins =
-    @looks.filter(other => other.wearer != look.wearer and are_twins(look.outfit, other.outfit))
-  twins.max_by(other => resemblance(look.outfit, other.outfit))
+  @looks.filter(other => other.wearer != look.wearer and are_twins(look.outfit, other.outfit))
 }
 
 pub spec fn has_twin(look: Look, looks: [Look]) -> Bool {
@@ -83,8 +81,8 @@ pub spec fn has_twin(look: Look, looks: [Look]) -> Bool {
 }
 
 pub proof fn nobody_is_mortified_alone(room: Room, look: Look, twin: Look) {
-  require room.looks.has(look) and room.twin_of(look) == twin
-  claim room.twin_of(twin) is not none
+  require room.looks.has(look) and room.twins_of(look).has(twin)
+  claim not room.twins_of(twin).is_empty()
 
   garments.resemblance_is_mutual(look.outfit, twin.outfit)
 }
@@ -115,7 +113,7 @@ pub fn Room.praised(self, past: [Evening]) -> List<Look> {
   }
 
   var worthy = @looks.filter(look => {
-    @twin_of(look) is none and @style_of(look, past) >= praise_threshold
+    @twins_of(look).is_empty() and @style_of(look, past) >= praise_threshold
   })
 
   worthy.sort_by(look => (-@style_of(look, past), -look.wearer.fee))

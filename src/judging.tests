@@ -22,7 +22,8 @@ test "having no color or disguise isn't fashionable when none is in fashion" {
 
 test "twins are both passed over, while the same cut in another color is safe" {
   room = supper([vampire(:ada, :black), vampire(:hugo, :black), vampire(:kit, :gold)])
-  expect room.looks.map(look => room.twin_of(look)?.wearer) == [some(:hugo), some(:ada), none]
+  expect room.looks.map(look => room.twins_of(look).map(twin => twin.wearer))
+    == [[:hugo], [:ada], []]
   expect room.praised([]) == [vampire(:kit, :gold)]
 }
 

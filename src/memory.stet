@@ -59,9 +59,9 @@ pub fn memories(person: Person, past: [Evening]) -> List<Memory> {
   known
 }
 
-// The latest look that this person knows of and would take for the outfit's twin.
-pub fn reminder(person: Person, past: [Evening], outfit: Outfit) -> Memory? {
-  memories(person, past).last_where(memory => are_twins(memory.look.outfit, outfit))
+// Whether this person knows of a look that they'd take for the outfit's twin.
+pub fn remembers_twin(person: Person, past: [Evening], outfit: Outfit) -> Bool {
+  memories(person, past).any(memory => are_twins(memory.look.outfit, outfit))
 }
 
 pub spec fn is_admirable(person: Person, past: [Evening], memory: Memory) -> Bool {

@@ -37,6 +37,7 @@ test "people admire their idol and whoever was praised, but not themselves" {
 }
 
 test "an outfit only reminds those who know its twin" {
-  expect reminder(:ada, one_evening(), bat().outfit)?.look == bat()
-  expect reminder(:cora, one_evening(), bat().outfit) is none
+  expect remembers_twin(:ada, one_evening(), bat().outfit)
+  expect not remembers_twin(:cora, one_evening(), bat().outfit)
+  expect remembers_twin(:cora, one_evening(), cat().outfit)
 }

@@ -105,7 +105,7 @@ test "a reserved look is stale if half of its own party's guests remember it so 
     buy_outfit(edit draft, guest, seen.outfit.garments())
 
     reminded = season.guests_at(:garden).filter(other => {
-      memory.reminder(other.person, season.past, seen.outfit) is not none
+      memory.remembers_twin(other.person, season.past, seen.outfit)
     })
 
     text = flat(reflection(draft, guest))

@@ -27,7 +27,7 @@ pub fn verdict(guest: Guest, room: Room, past: [Evening]) -> Verdict {
   }
 
   look = room.look_of(guest.person) else return :stayed_home
-  if room.twin_of(look) is not none { return :mortified }
+  if not room.twins_of(look).is_empty() { return :mortified }
   if not guest.wish.is_granted(look.outfit, guest.person, past) { return :disappointed }
   if room.style_of(look, past) >= delight_threshold { :delighted } else { :pleased }
 }

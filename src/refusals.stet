@@ -39,7 +39,7 @@ pub fn explain_mistake(mistake: Mistake) -> Text {
 
 pub fn explain_refusal(refusal: Refusal, shop: Shop) -> Text {
   match refusal {
-    :too_dear(_) => "You can't afford that with {crowns(shop.crowns)}."
+    :too_dear => "You can't afford that with {crowns(shop.crowns)}."
     :away(at) => "{locate(shop, at)} It has to be back and clean first."
     :not_in_laundry(at) => "{locate(shop, at)} Only a piece in the laundry can be rushed."
   }

@@ -29,7 +29,7 @@ pub fn Piece.is_reserved(self, person: Person, party: Party) -> Bool {
   @reserved.get(party) == person
 }
 
-pub type Refusal = too_dear(price: Int) | away(at: Size) | not_in_laundry(at: Size)
+pub type Refusal = too_dear | away(at: Size) | not_in_laundry(at: Size)
 
 // The only moves that a piece can make. There's no way from a customer to the rack, or to another
 // customer, except through the laundry.
@@ -84,7 +84,7 @@ pub fn Shop.pay(edit self, price: Int) {
   claim fails == (price > old @crowns)
   claim if succeeds { @crowns == old @crowns - price }
 
-  if price > @crowns { fail Refusal.too_dear(price) }
+  if price > @crowns { fail Refusal.too_dear }
   @crowns -= price
 }
 

@@ -27,7 +27,7 @@ test "only a piece that has come back can be rushed, and at a price" {
   shop.rent(:ada, due: 1)
   expect shop.rush(0) fails :not_in_laundry(0)
   shop.start_day(1)
-  expect shop.rush(0) fails :too_dear(2)
+  expect shop.rush(0) fails :too_dear
   shop.earn(1)
   shop.rush(0)
   expect shop.crowns == 0 and shop.pieces[0].place == :rack
@@ -46,8 +46,10 @@ test "a piece is in one fitting at a time, and a slot holds one piece" {
 test "buying takes the price from the till" {
   var shop = small_shop(12)
   expect shop.buy(Garment { kind: :gown, color: :gold }) == 3
-  expect shop.buy(Garment { kind: :ears, color: :gold }) fails :too_dear(3)
+  expect shop.buy(Garment { kind: :ears, color: :gold }) fails :too_dear
   expect shop.crowns == 0 and shop.pieces.size == 4
+  shop.earn(3)
+  expect shop.buy(Garment { kind: :ears, color: :gold }) == 4 and shop.crowns == 0
 }
 
 test "a piece can be altered during a fitting, but not once it's out" {
@@ -55,7 +57,10 @@ test "a piece can be altered during a fitting, but not once it's out" {
   shop.fit(:ada, 0)
   shop.alter(0, :recut(:tail))
   expect shop.fitting(:ada) == outfit(:black, [:tail]) and shop.crowns == 1
-  expect shop.alter(0, :dye(:gold)) fails Refusal.too_dear(2)
+  expect shop.alter(0, :dye(:gold)) fails Refusal.too_dear
+  shop.earn(1)
+  shop.alter(0, :dye(:gold))
+  expect shop.crowns == 0
   shop.rent(:ada, due: 1)
   expect shop.alter(0, :trim(:lace)) fails Refusal.away(0)
 }
