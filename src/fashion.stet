@@ -62,6 +62,8 @@ pub fn Fashion.after(self, week: [Evening]) -> Fashion {
   claim result.color is none or result.color != @color
   claim result.trim is none or result.trim != @trim
 
+  // The order settles ties, since `winner` prefers the latest vote. The evenings are in order, and
+  // each one's best look has its second vote last. One look's trims are in the catalog's order.
   looks = week.flat_map(evening => copy evening.praised + copy evening.praised.first_items(1))
   disguises = looks.filter_map(look => recognize(look.outfit).disguise())
   colors = looks.filter_map(look => look.outfit.main_color())

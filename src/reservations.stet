@@ -1,6 +1,6 @@
 // Whether a reserved piece will be back and clean by its day, and what becomes of it then.
 import ./shop { Piece, Place, Shop, days_kept, kept_schedule, laundry_days }
-import ./town { Party, Person }
+import ./town { Party, Person, Weekday }
 
 pub type Forecast = ready | needs_rush | still_out(wearer: Person, due: Int)
 
@@ -178,8 +178,8 @@ fn hand_over(edit shop: Shop, customer: Person, party: Party, at: Size) -> Outco
 // reservation that lapsed on Friday would leave it ready when it was forecast to need a rush.
 pub spec fn fits_calendar(place: Place, tonight: Party) -> Bool {
   match place {
-    :out(_, due) => due > tonight.day and due % 7 != 3
-    :laundry(clean) => clean % 7 != 5
+    :out(_, due) => due > tonight.day and due % 7 != Int(Weekday.thursday)
+    :laundry(clean) => clean % 7 != Int(Weekday.saturday)
     :rack | :fitted(_) => true
   }
 }
