@@ -1,13 +1,12 @@
 // Carries out the player's commands.
 import ./alterations { Objection }
 import ./column
-import ./commands { Command, Customer, Misread, View, parse }
-import ./disguises { at_a_glance }
+import ./commands { Command, Customer, View, parse }
 import ./garments { Garment, Slot }
 import ./guests { Guest }
 import ./handbook
 import ./mirror
-import ./page { Page, crowns, in_prose }
+import ./page { Page, crowns }
 import ./refusals { Mistake }
 import ./reports { Loss }
 import ./reservations {
@@ -17,7 +16,7 @@ import ./screens
 import ./season { Season }
 import ./shop { Piece, Refusal, Shop }
 import ./suggestions { Rebuff, is_latest_praise }
-import ./town { Person, Weekday, weekday }
+import ./town { Person }
 
 pub type Game { pub readonly season: Season, latest_column: Page? = none, has_quit: Bool = false }
   // Only tonight's customers are fitted, so no piece is left in a fitting after the party.

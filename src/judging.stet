@@ -1,7 +1,7 @@
 // How a room receives each outfit in it.
 import ./disguises { recognize }
 import ./fashion { Fashion }
-import ./garments { Slot, are_twins, fancy_trims, resemblance }
+import ./garments { Slot, are_twins, fancy_trims }
 import ./memory { Evening, Look, remembers_twin }
 import ./town { Party, Person }
 

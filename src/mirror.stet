@@ -1,6 +1,6 @@
 // A customer's request, and a forecast of their evening from what the player can know.
 import ./disguises { at_a_glance, recognize }
-import ./garments { Outfit, Percent, are_twins, resemblance }
+import ./garments { Outfit, resemblance }
 import ./guests { Guest }
 import ./handbook { telltale_pieces }
 import ./judging { style }

@@ -1,7 +1,6 @@
 // The pages that show how the season stands.
 import ./disguises { at_a_glance }
 import ./garments { Slot }
-import ./guests { Guest }
 import ./handbook
 import ./memory { memories }
 import ./mirror

@@ -2,11 +2,10 @@
 // kept here. The figures come from the handbook's words, and not from the code.
 import random { Rng }
 import ../game { Game }
-import ../garments { Color, Garment, Kind, Outfit, Trim }
-import ../guests { Guest }
-import ../helpers { ask, paragraphs, pick, say, till }
+import ../garments { Color, Kind, Outfit, Trim }
+import ../helpers { ask, paragraphs, pick, till }
 import ../memory { Look, Memory, memories }
-import ../page { Page, in_prose }
+import ../page { Page }
 import ../season { Season }
 import ../town { Party, Person }
 
