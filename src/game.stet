@@ -248,14 +248,10 @@ fn Game.buy(edit self, garment: Garment, customer: Customer?) -> Page {
   if customer is some(named) and named.day is not none { _ = @guest(named) }
 
   at = @season.shop.buy(garment)
-  var page = reports.bought(@season.shop, at)
-  if customer is some(named) {
-    guest = @guest(named)
-    @season.give(guest, at)
-    page.append(mirror.reflection(@season, guest))
-  }
-
-  page
+  wearer = customer else return reports.bought(@season.shop, at)
+  guest = @guest(wearer)
+  @season.give(guest, at)
+  reports.bought_for(@season, guest, at)
 }
 
 spec fn obeys_rush(was: Piece, now: Piece, is_named: Bool) -> Bool {

@@ -61,7 +61,12 @@ pub fn memories(person: Person, past: [Evening]) -> List<Memory> {
 
 // Whether this person knows of a look that they'd take for the outfit's twin.
 pub fn remembers_twin(person: Person, past: [Evening], outfit: Outfit) -> Bool {
-  memories(person, past).any(memory => are_twins(memory.look.outfit, outfit))
+  // Copies are of recent looks, so it's quicker to start with the latest.
+  for memory in reverse memories(person, past) {
+    if are_twins(memory.look.outfit, outfit) { return true }
+  }
+
+  false
 }
 
 pub spec fn is_admirable(person: Person, past: [Evening], memory: Memory) -> Bool {

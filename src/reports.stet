@@ -17,6 +17,12 @@ pub fn bought(shop: Shop, at: Size) -> Page {
   Page.of("Bought piece {at + 1}: {shop.pieces[at].garment}. {till(shop)}")
 }
 
+pub fn bought_for(season: Season, guest: Guest, at: Size) -> Page {
+  var page = bought(season.shop, at)
+  page.append(mirror.reflection(season, guest))
+  page
+}
+
 // Describes the piece, and then each outfit that it's part of, in the order of the parties.
 pub fn altered(season: Season, at: Size) -> Page {
   piece = season.shop.pieces[at]
@@ -70,13 +76,13 @@ pub fn persuaded(season: Season, guest: Guest) -> Page {
 // The column and the takings, and then the next party's day or the end of the season.
 pub fn party_held(
   season: Season,
-  column: Page,
+  take column: Page,
   receipts: [Receipt],
   handovers: [Handover],
 ) -> Page {
-  claim result.includes(column)
+  claim result.includes(old column)
 
-  var page = copy column
+  var page = column
   page.append(screens.takings(receipts))
   page.append(screens.rushes_and_lapses(handovers))
   page.append(if season.is_over { screens.ending(season) } else { screens.tonight(season) })

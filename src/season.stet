@@ -172,13 +172,13 @@ pub spec fn Season.can_keep_promises(self) -> Bool {
 
 // Who is to wear the piece at the party. A customer holds a piece for tonight by a fitting, and for
 // a later party by a reservation.
-pub fn Season.holder(self, party: Party, at: Size) -> Person? {
+pub inline fn Season.holder(self, party: Party, at: Size) -> Person? {
   piece = @shop.pieces[at]
   if party != @tonight { return piece.reserved.get(party) }
   if piece.place is :fitted(person) { person } else { none }
 }
 
-pub fn Season.give(edit self, customer: Guest, at: Size) {
+pub inline fn Season.give(edit self, customer: Guest, at: Size) {
   if customer.party == @tonight {
     @fit(customer.person, at)
   } else {
