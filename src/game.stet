@@ -72,6 +72,11 @@ spec fn nothing_comes_or_goes(before: Shop, after: Shop) -> Bool {
   }
 }
 
+spec fn keeps_reservations(before: Shop, after: Shop) -> Bool {
+  after.pieces.size >= before.pieces.size
+    and every at, piece in before.pieces { after.pieces[at].reserved == piece.reserved }
+}
+
 spec fn is_order_for_later(command: Command) -> Bool {
   command is :give(customer, _) | :take_back(customer, _) | :buy(_, some(customer))
     and customer.day is not none
@@ -111,9 +116,7 @@ fn Game.obey(edit self, command: Command) -> Page {
   // Only a party, or an order for a later day, touches a reservation.
   claim command is :party(_)
     or is_order_for_later(command)
-    or every at, piece in old @season.shop.pieces {
-      @season.shop.pieces[at].reserved == piece.reserved
-    }
+    or keeps_reservations(old @season.shop, @season.shop)
 
   // Only a suggestion, or the party that ends a week, changes what anyone asks for.
   claim command is :suggest(_, _)
@@ -169,6 +172,9 @@ fn Game.show(self, view: View) -> Page {
 }
 
 fn Game.guest(self, customer: Customer) -> Guest {
+  claim if succeeds { @season.is_yet_to_serve(result) }
+  claim if succeeds { (result.party == @season.tonight) == (customer.day is none) }
+
   party = match customer.day {
     none => @season.tonight
     some(day) => @season.tonight.later_on(day) else fail Mistake.no_later_party(day)
@@ -193,6 +199,7 @@ fn choose(edit chosen: Map<Slot, Int>, slot: Slot, number: Int) {
 fn Game.give(edit self, guest: Guest, numbers: [Int]) -> Page {
   proved require @season.is_yet_to_serve(guest)
   claim nothing_comes_or_goes(old @season.shop, @season.shop)
+  claim if guest.party == @season.tonight { keeps_reservations(old @season.shop, @season.shop) }
   claim if succeeds and guest.party == @season.tonight {
     every number in numbers {
       @season.shop.pieces.get(number - 1)?.place == :fitted(guest.person)
@@ -225,6 +232,7 @@ fn Game.give(edit self, guest: Guest, numbers: [Int]) -> Page {
 // With no numbers, it takes back everything.
 fn Game.take_back(edit self, guest: Guest, numbers: [Int]) -> Page {
   claim nothing_comes_or_goes(old @season.shop, @season.shop)
+  claim if guest.party == @season.tonight { keeps_reservations(old @season.shop, @season.shop) }
 
   // The set keeps the order of typing, so a refusal is about the first piece that isn't theirs.
   named = Set.of(numbers.map(number => @position(number)))
@@ -243,6 +251,9 @@ fn Game.take_back(edit self, guest: Guest, numbers: [Int]) -> Page {
 }
 
 fn Game.buy(edit self, garment: Garment, customer: Customer?) -> Page {
+  claim nothing_comes_or_goes(old @season.shop, @season.shop)
+  claim if customer?.day is none { keeps_reservations(old @season.shop, @season.shop) }
+
   // A wrong name or day for a later party is refused ahead of the price, and a wrong name for
   // tonight after it.
   if customer is some(named) and named.day is not none { _ = @guest(named) }

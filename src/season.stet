@@ -179,6 +179,13 @@ pub inline fn Season.holder(self, party: Party, at: Size) -> Person? {
 }
 
 pub inline fn Season.give(edit self, customer: Guest, at: Size) {
+  // Nobody else is fitted with anything new.
+  claim every other, piece in @shop.pieces {
+    if piece.place is :fitted(person) and piece.place != (old @shop.pieces)[other].place {
+      person == customer.person and customer.party == @tonight
+    }
+  }
+
   if customer.party == @tonight {
     @fit(customer.person, at)
   } else {
