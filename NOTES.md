@@ -29,6 +29,7 @@ The game's `rules`, `disguises` and `catalog` pages give the figures. These are 
 - Fitting a piece takes it from any other customer's fitting.
 - A piece can be reserved wherever it is, for a customer of each later party this week. It replaces
   what they had reserved in its slot, and is taken from any other customer of that party.
+- A command that would leave a reserved piece still out on its day is refused.
 - A reservation ends on its day, fitted or not, so `undress` doesn't bring it back. One that lapses
   leaves the piece's later reservations standing.
 - With no numbers, `undress` and `release` are accepted even if the customer has nothing.
@@ -60,7 +61,7 @@ The game's `rules`, `disguises` and `catalog` pages give the figures. These are 
 
 ### The party and the column
 - Two signs each of several disguises make half of the one that `disguises` lists first.
-- Anyone earns style by wearing what's in fashion, whether or not they read the column.
+- The disguise in fashion only draws readers, though anyone earns style by wearing what's in fashion.
 - The column may praise a look that's no whole disguise. Between equally stylish looks whose wearers
   have the same fee, it prefers the one that `tonight` lists first.
 - The column mocks one look that's no whole disguise, but none that it praised or that met its twin.

@@ -69,16 +69,19 @@ test "the README's first night goes as it says" {
   var game = Game.new(3)
   expect game.season.customers_at(:supper).map(guest => guest.wish)
     == [:disguise(:magician), :disguise(:magician)]
-  play(edit game, [
-    "dress jasper 1 6 9",
-    "dress ada 10 12 16",
-    "dye 10 violet",
-    "buy violet domino for ada",
-    "gossip",
-  ])
+  expect say(edit game, "dress jasper 1 6 9").ends_with(
+    "Wearing: black tophat, black domino, black cape. Looks like a black magician. Wish granted."
+      + " Style 6: whole disguise +3, on theme +2, a main color +1."
+      + " Careful: Cora the baker is said to be going as a violet magician."
+  )
+  play(edit game, ["dress ada 10 12 16", "dye 10 violet", "buy violet domino for ada"])
+  expect say(edit game, "gossip").contains("Close, but safe: 62% like Cora the baker.")
 
   report = say(edit game, "party")
-  expect report.contains("A nod, too, to Lady Ada, a violet magician from the little rental shop:")
+  expect report.contains(
+    "A nod, too, to Lady Ada, a violet magician from the little rental shop:"
+      + " violet domino, violet cape, black tailcoat, violet wand. == The takings"
+  )
   expect report.contains("Jasper the actor is pleased 13 crowns +1 renown")
   expect report.contains("Lady Ada is pleased 22 crowns +2 renown")
   _ = say(edit game, "party anyway")
