@@ -41,7 +41,7 @@ The game's `rules`, `disguises` and `catalog` pages give the figures. These are 
 - A copy needn't be a whole disguise. A request for a color, a trim or a surprise has to be one.
 - A surprise is measured against all that the customer knows on the night, even from that same week.
 - `suggest` lists looks from either shop. Earlier parties come first, and an evening's best look
-  before its second. A wearer's earlier look isn't on offer, even to someone who knows just that one.
+  before its second. A wearer's earlier look isn't on offer, even to someone who knows no other.
 - A customer already wants a suggested look if they're asking for that wearer's look from that
   party. The same outfit at another party counts as another look. One suggestion can replace
   another, at the same price, but there's no taking one back.
@@ -61,7 +61,7 @@ The game's `rules`, `disguises` and `catalog` pages give the figures. These are 
 
 ### The party and the column
 - Two signs each of several disguises make half of the one that `disguises` lists first.
-- The disguise in fashion only draws readers, though anyone earns style by wearing what's in fashion.
+- Only readers are drawn to the disguise in fashion, but anyone earns style by following a fashion.
 - The column may praise a look that's no whole disguise. Between equally stylish looks whose wearers
   have the same fee, it prefers the one that `tonight` lists first.
 - The column mocks one look that's no whole disguise, but none that it praised or that met its twin.

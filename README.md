@@ -61,7 +61,8 @@ The game ends after the last party, at `quit` or at the end of input. Nothing is
 seed and commands always replay the same season.
 
 ## What's proved
-`stet prove --thorough` proves these rules for every seed, whatever the player does.
+`stet prove --thorough` proves these rules for every season. They are about what happens in the game
+once a command is accepted, and not what is printed, unless they say so.
 
 ### Renting and reserving
 - Only tonight's customers are fitted, and `dress` fits every piece that it names.
