@@ -178,6 +178,7 @@ pub inline fn Season.holder(self, party: Party, at: Size) -> Person? {
   if piece.place is :fitted(person) { person } else { none }
 }
 
+// This and `holder` are inline because they run for each number in a command, however long it is.
 pub inline fn Season.give(edit self, customer: Guest, at: Size) {
   // Nobody else is fitted with anything new.
   claim every other, piece in @shop.pieces {
@@ -194,6 +195,8 @@ pub inline fn Season.give(edit self, customer: Guest, at: Size) {
 }
 
 pub fn Season.take_back(edit self, party: Party, at: Size) {
+  claim if (old self).can_keep_promises() { @can_keep_promises() }
+
   if party == @tonight { @shop.unfit(at) } else { @shop.release(party, at) }
 }
 

@@ -116,6 +116,10 @@ pub fn Shop.fit(edit self, person: Person, at: Size) {
 
 pub fn Shop.unfit(edit self, at: Size) {
   require at < @pieces.size and @pieces[at].place is :fitted(_)
+  claim @pieces.size == (old @pieces).size
+  claim every other, piece in old @pieces {
+    identical(@pieces[other], if other == at { Piece { ..piece, place: :rack } } else { piece })
+  }
 
   @pieces[at].place = :rack
 }
